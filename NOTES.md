@@ -1,0 +1,23 @@
+# Notes
+
+## Open questions about the spec
+- **What comes off the price?** The spec speaks of a net sale price and doesn't define it. Here it's
+  the price less one fixed sum of costs, such as debt and fees. Costs above the price are refused,
+  since no payouts could add up to a negative sum.
+- **Do options pay their strike?** Here they do, and the money is shared with the rest of the sale.
+  An option's payout is what's left after its strike, so the payouts add up to the net price.
+- **Does a cap include the preference?** Here it does, as in most charters.
+- **Is a gain of one cent a gain?** Here it is. With exact fractions there's always a set of choices
+  that no class would leave, so only rounding to cents can make a result unsettled.
+
+## Rules that must always hold
+1. The payouts add up to the net sale price, to the cent, and nobody's is negative.
+2. No class could gain by changing its conversion choice alone, or the result is flagged as
+   unsettled.
+3. An option is never exercised when its strike exceeds the payout per share.
+4. Nobody gets a cent until every preference ahead of them is paid in full.
+5. A class that keeps its preference never gets more than its cap, and one that converts gets no
+   preference.
+6. Everyone who shares in the rest gets the same amount for each share, apart from strikes, caps
+   and rounding.
+7. A class changes its choice at exactly the sale price that's printed for it.
