@@ -1,0 +1,130 @@
+// Who owns a company, and on what terms. A CapTable is checked as it's built, so any sale can be
+// divided among the classes of one.
+import ./money { Money, Shares, SomeShares, Strike, max_dollars, max_shares, to_micros }
+
+pub type Name = Text where not it.is_blank(), "can't be blank"
+
+pub data Holding { holder: Name, shares: Shares }
+
+// What a class gets beyond its preference, if it doesn't convert.
+pub type Participation =
+  | non_participating
+  | capped(Money)  // It shares in the rest until it has this much in all, with its preference.
+  | uncapped
+
+// The lowest rank is paid first.
+pub type Rank = Int where it >= 1
+
+pub data Preferred {
+  preference: Money,  // for the whole class
+  rank: Rank = 1,
+  participation: Participation = :non_participating,
+}
+
+// Returns the most that the class can get without converting, or none if there's no limit.
+pub fn Preferred.cap(self) -> Money? {
+  match @participation {
+    :non_participating => @preference
+    :capped(cap) => cap
+    :uncapped => none
+  }
+}
+
+pub type Terms = common | preferred(Preferred) | options(Strike)
+
+pub type Problem =
+  | no_shares(Text)
+  | cap_below_preference(Text)
+  | repeated_name(Text)
+  | no_common_shares
+  | too_many_shares
+  | too_much_money
+
+pub Problem is Shown {
+  fn text(self) -> Text {
+    match self {
+      :no_shares(name) => "nobody holds any shares of {name}"
+      :cap_below_preference(name) => "the cap of {name} is less than its preference"
+      :repeated_name(name) => "two classes are named {name}"
+      :no_common_shares => "there has to be a class of common shares"
+      :too_many_shares => "there are more than {max_shares.with_commas()} shares"
+      :too_much_money =>
+        "the preferences, caps and strikes add up to more than ${max_dollars.with_commas()}"
+    }
+  }
+}
+
+pub type ShareClass {
+  pub readonly name: Name,
+  pub readonly terms: Terms,
+  pub readonly holdings: List<Holding>,
+  pub readonly common_shares: SomeShares,  // what the whole class counts as, in common shares
+}
+  claim @holdings.sum(holding => holding.shares) > 0
+  claim if @terms is :preferred(terms) and terms.cap() is some(cap) { terms.preference <= cap }
+
+pub fn ShareClass.common(take name: Name, take holdings: List<Holding>) -> ShareClass {
+  common_shares = count_shares(name, holdings)
+  ShareClass { name, terms: :common, holdings, common_shares }
+}
+
+// `converts_to` is how many common shares the whole class would get, if it isn't one for one.
+pub fn ShareClass.preferred(
+  take name: Name,
+  take holdings: List<Holding>,
+  terms: Preferred,
+  converts_to: SomeShares? = none,
+) -> ShareClass {
+  shares = count_shares(name, holdings)
+  if terms.cap() is some(cap) and cap < terms.preference { fail Problem.cap_below_preference(name) }
+  ShareClass { name, terms: :preferred(terms), holdings, common_shares: converts_to else shares }
+}
+
+// Each option buys one common share for `strike`.
+pub fn ShareClass.options(
+  take name: Name,
+  take holdings: List<Holding>,
+  strike: Strike,
+) -> ShareClass {
+  common_shares = count_shares(name, holdings)
+  ShareClass { name, terms: :options(strike), holdings, common_shares }
+}
+
+fn count_shares(class_name: Str, holdings: [Holding]) -> SomeShares {
+  claim if succeeds { result == holdings.sum(holding => holding.shares) }
+
+  total = holdings.sum(holding => i128(holding.shares))
+  if total == 0 { fail Problem.no_shares(class_name) }
+  SomeShares.of(total) else fail Problem.too_many_shares
+}
+
+// Returns the largest sum that the class's terms name, in millionths of a dollar.
+fn ShareClass.micros_named(self) -> i128 {
+  match @terms {
+    :common => 0
+    :preferred(terms) => to_micros(terms.cap() else terms.preference)
+    :options(strike) => i128(strike.units) * @common_shares
+  }
+}
+
+pub type CapTable { pub readonly classes: List<ShareClass> }
+  // Otherwise there might be nobody to take what's left after the preferences.
+  claim any class in @classes { class.terms is :common }
+
+pub fn CapTable.new(take classes: List<ShareClass>) -> CapTable {
+  claim if succeeds { identical(result.classes, old classes) }
+
+  var names = Set<Text>()
+  for class in classes {
+    if names.has(class.name) { fail Problem.repeated_name(class.name) }
+    names.add(class.name)
+  }
+
+  if not classes.any(class => class.terms is :common) { fail Problem.no_common_shares }
+  if classes.sum(class => i128(class.common_shares)) > max_shares { fail Problem.too_many_shares }
+  if classes.sum(class => class.micros_named()) > to_micros(max_dollars) {
+    fail Problem.too_much_money
+  }
+
+  CapTable { classes }
+}

@@ -1,0 +1,21 @@
+// Amounts of money and counts of shares.
+//
+// The two limits here keep an amount in millionths, times a count of shares, inside an i128. That's
+// what lets the payouts be worked out exactly.
+
+pub const max_dollars = 1_000_000_000_000_000
+pub const max_shares = 100_000_000_000_000
+pub const micros_per_cent = 10_000
+
+pub type Dollars = Decimal(2)
+pub type Money = Dollars where 0 <= it <= max_dollars
+
+// Prices of one share are often finer than a cent.
+pub type FineDollars = Decimal(6)
+pub type Strike = FineDollars where it >= 0
+
+pub type Shares = Int where 0 <= it <= max_shares
+pub type SomeShares = Int where 1 <= it <= max_shares
+
+// Returns the amount in millionths of a dollar, which is the unit of a strike.
+pub fn to_micros(amount: Money) -> i128 { i128(amount.units) * micros_per_cent }
