@@ -9,6 +9,7 @@ pub const micros_per_cent = 10_000
 
 pub type Dollars = Decimal(2)
 pub type Money = Dollars where 0 <= it <= max_dollars
+pub type Cents = Int where 0 <= it <= max_dollars * 100
 
 // Prices of one share are often finer than a cent.
 pub type FineDollars = Decimal(6)
