@@ -18,5 +18,7 @@ pub type Strike = FineDollars where it >= 0
 pub type Shares = Int where 0 <= it <= max_shares
 pub type SomeShares = Int where 1 <= it <= max_shares
 
-// Returns the amount in millionths of a dollar, which is the unit of a strike.
-pub fn to_micros(amount: Money) -> i128 { i128(amount.units) * micros_per_cent }
+// Millionths of a dollar, which are the unit of a strike.
+pub type Micros = i128 where it >= 0
+
+pub fn to_micros(amount: Money) -> Micros { i128(amount.units) * micros_per_cent }
