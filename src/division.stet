@@ -1,0 +1,162 @@
+// Divides a net price among the classes, once it's known which of them convert.
+import ./cap_table { CapTable, ShareClass }
+import ./money { Money, micros_per_cent, to_micros }
+import ./pool { SharePrice, Stake }
+import ./preferences { Owed }
+import ./rounding
+
+pub type Choice = holds_common | keeps_preference | converts | exercises | lapses
+
+pub data ClassPayout {
+  choice: Choice,
+  preference: Money,
+  rest: Money,  // its part of what's left after the preferences, less any strike
+}
+
+pub fn ClassPayout.total(self) -> Money { @preference + @rest }
+
+pub data Division {
+  per_share: SharePrice,       // what each common share is paid
+  payouts: List<ClassPayout>,  // in the order of the table's classes
+}
+
+// `converting` has an entry for each class, which only matters if that class is preferred.
+pub fn divide(table: CapTable, net: Money, converting: [Bool]) -> Division {
+  require converting.size == table.classes.size
+  claim adds_up(result, net)
+  claim follows_terms(table, result)
+  claim respects_ranks(table, result)
+  claim every i in 0..converting.size {
+    (result.payouts[i].choice is :converts)
+      == (converting[i] and table.classes[i].terms is :preferred(_))
+  }
+
+  classes = table.classes
+  owed = List.filled_by(classes.size, i => owed_to(classes[i], converting[i]))
+  paid = preferences.pay(owed, net.units)
+
+  left = net.units - paid.sum()
+  stakes = List.filled_by(classes.size, i => stake_of(classes[i], converting[i]))
+  per_share = pool.clearing_price(stakes, i128(left) * micros_per_cent)
+  exact = stakes.map(stake => i128(stake.scaled_worth(per_share)))
+  rest = rounding.to_cents(exact, per_share.shares * micros_per_cent, left)
+
+  payouts = List.filled_by(classes.size, i => ClassPayout {
+    choice: choice_of(classes[i], converting[i], per_share),
+    preference: Money.units(paid[i]),
+    rest: Money.units(rest[i]),
+  })
+
+  Division { per_share, payouts }
+}
+
+pub fn owed_to(class: ShareClass, converts: Bool) -> Owed {
+  if class.terms is :preferred(terms) and not converts {
+    Owed { rank: terms.rank, cents: terms.preference.units }
+  } else {
+    Owed { rank: 1, cents: 0 }
+  }
+}
+
+pub fn stake_of(class: ShareClass, converts: Bool) -> Stake {
+  shares = class.common_shares
+  match class.terms {
+    :common => Stake { shares }
+    :options(strike) => Stake { shares, cost: i128(strike.units) * shares }
+    :preferred(terms) => if not converts and terms.cap() is some(cap) {
+      Stake { shares, limit: to_micros(cap) - to_micros(terms.preference) }
+    } else {
+      Stake { shares }
+    }
+  }
+}
+
+fn choice_of(class: ShareClass, converts: Bool, per_share: SharePrice) -> Choice {
+  match class.terms {
+    :common => :holds_common
+    :preferred(_) => if converts { :converts } else { :keeps_preference }
+    :options(strike) => {
+      is_worthwhile = SharePrice { micros: strike.units, shares: 1 }.is_below(per_share)
+      if is_worthwhile { :exercises } else { :lapses }
+    }
+  }
+}
+
+// The rules below are written from the classes' terms, and use none of the code above.
+
+// The payouts add up to the net price. None can be negative, since each is Money.
+pub spec fn adds_up(division: Division, net: Money) -> Bool {
+  division.payouts.sum(payout => payout.preference.units + payout.rest.units) == net.units
+}
+
+pub spec fn follows_terms(table: CapTable, division: Division) -> Bool {
+  division.payouts.size == table.classes.size and every i in 0..table.classes.size {
+    is_owed(table.classes[i], division.payouts[i], division.per_share)
+  }
+}
+
+// Says what a class is paid, given its choice and the payout per share.
+pub spec fn is_owed(class: ShareClass, payout: ClassPayout, per_share: SharePrice) -> Bool {
+  per_cent = per_share.shares * micros_per_cent
+  as_common = class.common_shares * per_share.micros
+  is_paid_as_common =
+    payout.preference == 0 and rounding.is_within_a_cent(payout.rest.units, as_common, per_cent)
+
+  match class.terms {
+    :common => payout.choice is :holds_common and is_paid_as_common
+    :options(strike) => if strike.units * per_share.shares < per_share.micros {
+      gain = as_common - strike.units * class.common_shares * per_share.shares
+      payout.choice is :exercises
+        and payout.preference == 0
+        and rounding.is_within_a_cent(payout.rest.units, gain, per_cent)
+    } else {
+      payout.choice is :lapses and payout.preference == 0 and payout.rest == 0
+    }
+    :preferred(terms) => if payout.choice is :converts {
+      is_paid_as_common
+    } else {
+      payout.choice is :keeps_preference
+        and payout.preference <= terms.preference
+        and match terms.participation {
+          :non_participating => payout.rest == 0
+          :uncapped => rounding.is_within_a_cent(payout.rest.units, as_common, per_cent)
+          :capped(cap) => {
+            room = cap.units - terms.preference.units
+            payout.rest.units <= room
+              and rounding.is_within_a_cent(
+                payout.rest.units,
+                min(as_common, room * per_cent),
+                per_cent,
+              )
+          }
+        }
+    }
+  }
+}
+
+// If a preference isn't paid in full, nothing goes to a later rank or is left to share.
+pub spec fn respects_ranks(table: CapTable, division: Division) -> Bool {
+  division.payouts.size == table.classes.size and every i in 0..table.classes.size {
+    every j in 0..table.classes.size {
+      waits_its_turn(table.classes[i], division.payouts[i], table.classes[j], division.payouts[j])
+    }
+  }
+}
+
+pub spec fn waits_its_turn(
+  class: ShareClass,
+  payout: ClassPayout,
+  other: ShareClass,
+  others_payout: ClassPayout,
+) -> Bool {
+  :preferred(owed) = other.terms else return true
+  if others_payout.choice is :converts or others_payout.preference == owed.preference {
+    return true
+  }
+
+  if class.terms is :preferred(terms) and terms.rank > owed.rank and payout.preference > 0 {
+    return false
+  }
+
+  payout.rest == 0
+}
