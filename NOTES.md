@@ -7,8 +7,9 @@
 - **Do options pay their strike?** Here they do, and the money is shared with the rest of the sale.
   An option's payout is what's left after its strike, so the payouts add up to the net price.
 - **Does a cap include the preference?** Here it does, as in most charters.
-- **Is a gain of one cent a gain?** Here it is. With exact fractions there's always a set of choices
-  that no class would leave, so only rounding to cents can make a result unsettled.
+- **When is a result unsettled?** When a class would be paid a cent or more by changing its choice
+  alone. Under the terms here there should always be choices that no class would leave, so the flag
+  is only expected when a caller of the library imposes its own.
 
 ## Rules that must always hold
 1. The payouts add up to the net sale price, to the cent, and nobody's is negative.

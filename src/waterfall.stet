@@ -1,0 +1,133 @@
+// Divides a company's sale price among its preferred shares, common shares and options.
+//
+// This is the library's front door: build a CapTable, and pass it to `settle` with a Sale.
+import ./breakpoints
+import ./cap_table { CapTable }
+import ./division { ClassPayout, Division }
+import ./money { Money }
+import ./pool { SharePrice }
+
+pub data Sale {
+  price: Money,
+  costs: Money = 0,  // debt, fees and whatever else is paid before any shareholder
+}
+
+pub data CostsExceedPrice {}
+
+pub CostsExceedPrice is Shown {
+  fn text(self) -> Text {
+    "the costs are more than the price, so there's nothing to divide"
+  }
+}
+
+pub data ClassOutcome {
+  name: Text,
+  payout: ClassPayout,
+
+  // The class converts or exercises at any sale price above this one, given the same costs. It's
+  // none if there's no such price up to the largest that's allowed.
+  breakpoint: Money?,
+
+  // For a preferred class, what it would get if it alone made the other choice.
+  alternative: Money?,
+}
+
+pub fn ClassOutcome.could_gain(self) -> Bool {
+  @alternative is some(amount) and amount > @payout.total()
+}
+
+pub data Outcome {
+  net: Money,
+  per_share: SharePrice,        // what each common share is paid
+  classes: List<ClassOutcome>,  // in the table's order
+  is_settled: Bool,             // false if a class could gain by changing its choice alone
+}
+
+// Works out which classes convert, and what each is paid. To try choices of your own in place of
+// the best ones, pass `imposed`, which says for each class in turn whether it converts.
+pub fn settle(table: CapTable, sale: Sale, imposed: List<Bool>? = none) -> Outcome {
+  require if imposed is some(given) { given.size == table.classes.size }
+  claim fails == (sale.costs > sale.price)
+  claim if succeeds { result.net == sale.price - sale.costs }
+  claim if succeeds { division.adds_up(as_division(result), result.net) }
+  claim if succeeds { division.follows_terms(table, as_division(result)) }
+  claim if succeeds { division.respects_ranks(table, as_division(result)) }
+
+  // Left to choose, a preferred class converts just when the price is above its reported
+  // breakpoint.
+  claim if succeeds {
+    every i in 0..table.classes.size {
+      if table.classes[i].terms is :preferred(_) {
+        choices(result)[i]
+          == if imposed is some(given) {
+            given[i]
+          } else {
+            is_past(sale.price, result.classes[i].breakpoint)
+          }
+      }
+    }
+  }
+
+  // The result is settled just when no class would be paid more by changing its choice alone.
+  claim if succeeds {
+    result.is_settled == every i in 0..table.classes.size {
+      if table.classes[i].terms is :preferred(_) {
+        changed_alone(table, result.net, choices(result), i) <= result.classes[i].payout.total()
+      }
+    }
+  }
+
+  if sale.costs > sale.price { fail CostsExceedPrice {} }
+  net: Money = sale.price - sale.costs
+
+  points = breakpoints.find(table).map(point => Money.of(try point + sale.costs))
+  converting = List.filled_by(points.size, i => {
+    converts = if imposed is some(given) { given[i] } else { is_past(sale.price, points[i]) }
+    converts and table.classes[i].terms is :preferred(_)
+  })
+
+  chosen = division.divide(table, net, converting)
+
+  // The breakpoints only propose the choices. Trying the other choice of each class is what shows
+  // that they're settled, to the cent.
+  classes = List.filled_by(points.size, i => ClassOutcome {
+    name: table.classes[i].name,
+    payout: chosen.payouts[i],
+    breakpoint: points[i],
+    alternative: if table.classes[i].terms is :preferred(_) {
+      changed_alone(table, net, converting, i)
+    } else {
+      none
+    },
+  })
+
+  is_settled = not classes.any(class => class.could_gain())
+  prove classes.map(class => class.payout) == chosen.payouts
+  prove classes.map(class => class.payout.choice is :converts) == converting
+  Outcome { net, per_share: chosen.per_share, classes, is_settled }
+}
+
+// A class that would get the same either way keeps its preference.
+fn is_past(price: Money, breakpoint: Money?) -> Bool { breakpoint is some(point) and price > point }
+
+// Returns what the class at `index` would get if it made the other choice, and nobody else did.
+fn changed_alone(table: CapTable, net: Money, converting: [Bool], index: Size) -> Money {
+  claim result
+    == division.divide(
+      table,
+      net,
+      converting.with_item_at(index, not converting[index]),
+    ).payouts[index].total()
+
+  var changed = copy converting
+  changed[index] = not changed[index]
+  division.divide(table, net, changed).payouts[index].total()
+}
+
+spec fn choices(outcome: Outcome) -> List<Bool> {
+  outcome.classes.map(class => class.payout.choice is :converts)
+}
+
+spec fn as_division(outcome: Outcome) -> Division {
+  Division { per_share: outcome.per_share, payouts: outcome.classes.map(class => class.payout) }
+}

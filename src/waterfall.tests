@@ -1,0 +1,53 @@
+import ./division { Choice }
+import ./samples { common, options, preferred }
+
+fn Outcome.totals(self) -> List<Money> { @classes.map(class => class.payout.total()) }
+fn Outcome.choice(self, index: Size) -> Choice { @classes[index].payout.choice }
+
+test "a class keeps its preference at its breakpoint, and converts a cent above it" {
+  table = CapTable([common(75), preferred("Seed", 25, 100)])
+  expect settle(table, Sale { price: 400 }).choice(1) == :keeps_preference
+  expect settle(table, Sale { price: 400.01 }).choice(1) == :converts
+
+  outcome = settle(table, Sale { price: 1000 })
+  expect outcome.totals() == [750, 250]
+  expect outcome.classes.map(class => class.alternative) == [none, 100]
+  expect outcome.is_settled
+}
+
+test "costs come off the price, and raise each breakpoint" {
+  table = CapTable([common(75), preferred("Seed", 25, 100), options("Options", 10, 8)])
+  outcome = settle(table, Sale { price: 420, costs: 30 })
+  expect outcome.net == 390
+  expect outcome.totals() == [290, 100, 0]
+  expect outcome.classes.map(class => class.breakpoint) == [none, 430, 830]
+  expect settle(table, Sale { price: 30, costs: 30 }).totals() == [0, 0, 0]
+  expect settle(table, Sale { price: 30, costs: 30.01 }) fails CostsExceedPrice {}
+}
+
+test "one class's conversion can make another's not worth it" {
+  // If A kept its preference, B would get $60 as common, but A does better by converting.
+  table = CapTable([common(10), preferred("A", 80, 10), preferred("B", 10, 20)])
+  outcome = settle(table, Sale { price: 130 })
+  expect (outcome.choice(1), outcome.choice(2)) == (:converts, :keeps_preference)
+  expect outcome.totals() == [12.22, 97.78, 20]
+  expect outcome.is_settled
+}
+
+test "a class that would get nothing either way keeps its preference" {
+  table = CapTable([common(1), preferred("A", 1, 10, rank: 2), preferred("B", 1, 100)])
+  outcome = settle(table, Sale { price: 50 })
+  expect outcome.choice(1) == :keeps_preference
+  expect outcome.totals() == [0, 0, 50]
+  expect outcome.is_settled
+}
+
+test "choices that a class would leave are flagged, even for a cent" {
+  table = CapTable([common(75), preferred("Seed", 25, 100)])
+  outcome = settle(table, Sale { price: 400.04 }, imposed: [false, false])
+  expect outcome.totals() == [300.04, 100]
+  expect outcome.classes.map(class => class.could_gain()) == [false, true]
+  expect not outcome.is_settled
+  expect not settle(table, Sale { price: 399.96 }, imposed: [false, true]).is_settled
+  expect settle(table, Sale { price: 400 }, imposed: [false, true]).is_settled
+}
