@@ -4,6 +4,7 @@
 import ./breakpoints
 import ./cap_table { CapTable }
 import ./division { ClassPayout, Division }
+import ./holders { HolderPayout }
 import ./money { Money }
 import ./pool { SharePrice }
 
@@ -40,6 +41,7 @@ pub data Outcome {
   net: Money,
   per_share: SharePrice,        // what each common share is paid
   classes: List<ClassOutcome>,  // in the table's order
+  holders: List<HolderPayout>,  // in the order that they first appear
   is_settled: Bool,             // false if a class could gain by changing its choice alone
 }
 
@@ -49,6 +51,10 @@ pub fn settle(table: CapTable, sale: Sale, imposed: List<Bool>? = none) -> Outco
   require if imposed is some(given) { given.size == table.classes.size }
   claim fails == (sale.costs > sale.price)
   claim if succeeds { result.net == sale.price - sale.costs }
+  claim if succeeds {
+    result.holders.sum(payout => payout.amount.units) == result.net.units
+  }
+
   claim if succeeds { division.adds_up(as_division(result), result.net) }
   claim if succeeds { division.follows_terms(table, as_division(result)) }
   claim if succeeds { division.respects_ranks(table, as_division(result)) }
@@ -104,7 +110,8 @@ pub fn settle(table: CapTable, sale: Sale, imposed: List<Bool>? = none) -> Outco
   is_settled = not classes.any(class => class.could_gain())
   prove classes.map(class => class.payout) == chosen.payouts
   prove classes.map(class => class.payout.choice is :converts) == converting
-  Outcome { net, per_share: chosen.per_share, classes, is_settled }
+  paid = holders.pay(table.classes, chosen.payouts.map(payout => payout.total()))
+  Outcome { net, per_share: chosen.per_share, classes, holders: paid, is_settled }
 }
 
 // A class that would get the same either way keeps its preference.

@@ -11,6 +11,7 @@ test "a class keeps its preference at its breakpoint, and converts a cent above 
 
   outcome = settle(table, Sale { price: 1000 })
   expect outcome.totals() == [750, 250]
+  expect outcome.holders.map(payout => payout.amount) == [750, 250]
   expect outcome.classes.map(class => class.alternative) == [none, 100]
   expect outcome.is_settled
 }
