@@ -1,3 +1,5 @@
+import ./cap_table { ShareClass }
+import ./money { Strike, max_dollars, max_shares }
 import ./division { Choice }
 import ./samples { common, options, preferred }
 
@@ -51,4 +53,44 @@ test "choices that a class would leave are flagged, even for a cent" {
   expect not outcome.is_settled
   expect not settle(table, Sale { price: 399.96 }, imposed: [false, true]).is_settled
   expect settle(table, Sale { price: 400 }, imposed: [false, true]).is_settled
+}
+
+// Eight of each of these fit inside the limits on a table.
+type Many = Int where 1 <= it <= max_shares / 8
+type Much = Int where 0 <= it <= max_dollars * 100 / 16
+type Large = List<(Many, Much, Much?, Bool)> where it.size <= 7
+
+test "sales up to the limits are settled" (founders: Many, others: Large, price: Money) {
+  var classes: List<ShareClass> = [common(founders)]
+  for i, (shares, cents, room, is_options) in others {
+    classes.push(
+      if is_options {
+        strike = min(i128(cents) * 10_000 / shares, Int.max_value())
+        options("{i}", shares, Strike.units(Int(strike)))
+      } else if room is some(more) {
+        preferred(
+          "{i}",
+          shares,
+          Money.units(cents),
+          :capped(Money.units(cents + more)),
+          rank: 1 + i % 2,
+        )
+      } else {
+        preferred("{i}", shares, Money.units(cents), :uncapped)
+      }
+    )
+  }
+
+  expect settle(CapTable(classes), Sale { price }).is_settled
+}
+
+test "the largest price, with the most shares or the fewest" {
+  sale = Sale { price: max_dollars }
+  expect settle(CapTable([common(1)]), sale).per_share.dollars() == "1000000000000000.000000"
+
+  crowded = CapTable([common(1), options("Options", max_shares - 1, 10)])
+  expect settle(crowded, sale).totals() == [20, 999_999_999_999_980]
+
+  lopsided = CapTable([common(max_shares - 1), preferred("Seed", 1, max_dollars)])
+  expect settle(lopsided, sale).totals() == [0, max_dollars]
 }
