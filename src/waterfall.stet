@@ -33,8 +33,10 @@ pub data ClassOutcome {
   alternative: Money?,
 }
 
-pub fn ClassOutcome.could_gain(self) -> Bool {
-  @alternative is some(amount) and amount > @payout.total()
+// Returns how much more the class would get by changing its choice alone, or none if it wouldn't.
+pub fn ClassOutcome.gain(self) -> Money? {
+  amount = try @alternative
+  if amount > @payout.total() { amount - @payout.total() } else { none }
 }
 
 pub data Outcome {
@@ -107,7 +109,7 @@ pub fn settle(table: CapTable, sale: Sale, imposed: List<Bool>? = none) -> Outco
     },
   })
 
-  is_settled = not classes.any(class => class.could_gain())
+  is_settled = classes.all(class => class.gain() is none)
   prove classes.map(class => class.payout) == chosen.payouts
   prove classes.map(class => class.payout.choice is :converts) == converting
   paid = holders.pay(table.classes, chosen.payouts.map(payout => payout.total()))

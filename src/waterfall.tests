@@ -49,7 +49,7 @@ test "choices that a class would leave are flagged, even for a cent" {
   table = CapTable([common(75), preferred("Seed", 25, 100)])
   outcome = settle(table, Sale { price: 400.04 }, imposed: [false, false])
   expect outcome.totals() == [300.04, 100]
-  expect outcome.classes.map(class => class.could_gain()) == [false, true]
+  expect outcome.classes.map(class => class.gain()) == [none, 0.01]
   expect not outcome.is_settled
   expect not settle(table, Sale { price: 399.96 }, imposed: [false, true]).is_settled
   expect settle(table, Sale { price: 400 }, imposed: [false, true]).is_settled

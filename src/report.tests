@@ -1,0 +1,48 @@
+import ./cap_table { CapTable }
+import ./samples { common, options, preferred }
+
+test "an unsettled result says who would gain, and how much" {
+  table = CapTable([
+    preferred("Lead", 10, 100, :uncapped),
+    preferred("Seed", 25, 100),
+    common(65),
+    options("Staff", 5, 20),
+  ])
+  sale = Sale { price: 1150, costs: 50 }
+  expect write(sale, waterfall.settle(table, sale, imposed: [false, false, false, false])) == """
+    Sale price         $1,150.00
+    Costs                 $50.00
+    Net price          $1,100.00
+    Per common share  $12.000000
+
+    Class   Choice            Preference   Payout  Other choice
+    Lead    keeps preference     $100.00  $220.00       $133.33
+    Seed    keeps preference     $100.00  $100.00       $250.00
+    Common  common                        $780.00
+    Staff   doesn't exercise                $0.00
+
+    Holder     Payout
+    Lead      $220.00
+    Seed      $100.00
+    Common    $780.00
+    Staff       $0.00
+    Total   $1,100.00
+
+    Class  Change     Above a sale price of
+    Seed   converts                 $550.00
+    Staff  exercises              $2,150.00
+    Lead   converts                   never
+
+    UNSETTLED: a class would gain by changing its choice alone.
+    Class  Would gain
+    Seed      $150.00
+
+    """
+}
+
+test "with only common shares there are no breakpoints, and a name can't control the terminal" {
+  sale = Sale { price: 1 }
+  text = write(sale, waterfall.settle(CapTable([common(3, "a\u{1b}[2J\nb")]), sale))
+  expect not text.contains("Above") and not text.contains("\u{1b}") and not text.contains("\nb")
+  expect text.ends_with("$1.00\n\nSettled: no class would gain by changing its choice alone.\n")
+}

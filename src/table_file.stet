@@ -1,0 +1,60 @@
+// Reads a cap table from JSON. README.md describes the format.
+import json { Json }
+import ./cap_table { CapTable, Holding, Name, Participation, Preferred, Rank, ShareClass }
+import ./money { Money, Shares, SomeShares, Strike }
+
+data File { classes: List<Entry> }
+type Entry = common(CommonEntry) | preferred(PreferredEntry) | options(OptionsEntry)
+type Holders = Map<Name, Shares>
+
+data CommonEntry { name: Name, holders: Holders }
+data OptionsEntry { name: Name, holders: Holders, strike: Strike }
+
+data PreferredEntry {
+  name: Name,
+  holders: Holders,
+  preference: Money,
+  rank: Rank = 1,
+  participates: Bool = false,
+  cap: Money?,
+  converts_to: SomeShares?,
+} where participates or cap is none, "has a cap, so it needs \"participates\": true"
+
+File is Json
+Entry is Json { tag = :member("kind") }
+
+// A field that isn't known is refused, since a misspelled "cap" would change everyone's payout.
+pub fn parse(source: [u8]) -> CapTable {
+  file = json.decode_strict<File>(source)
+  CapTable(file.classes.map(to_class))
+}
+
+fn to_class(entry: Entry) -> ShareClass {
+  match entry {
+    :common(class) => ShareClass.common(class.name, to_holdings(class.holders))
+    :options(class) => ShareClass.options(class.name, to_holdings(class.holders), class.strike)
+    :preferred(class) => {
+      terms = Preferred {
+        preference: class.preference,
+        rank: class.rank,
+        participation: class.participation(),
+      }
+
+      ShareClass.preferred(class.name, to_holdings(class.holders), terms, class.converts_to)
+    }
+  }
+}
+
+fn PreferredEntry.participation(self) -> Participation {
+  if @cap is some(cap) {
+    :capped(cap)
+  } else if @participates {
+    :uncapped
+  } else {
+    :non_participating
+  }
+}
+
+fn to_holdings(holders: Holders) -> List<Holding> {
+  holders.map((holder, shares) => Holding { holder, shares })
+}
