@@ -60,7 +60,7 @@ pub fn clearing_price(stakes: [Stake], pot: Micros) -> SharePrice {
 
   // The total worth is a straight line between one bend and the next, so bisect among the bends
   // until none is left between a price that the pot covers and one that it doesn't.
-  bends = stakes.map(stake => stake.start()) + stakes.map(stake => stake.last_bend())
+  bends = sorted_bends(stakes)
   var low = SharePrice { micros: 0, shares: 1 }, high = SharePrice { micros: pot + 1, shares: 1 }
   proof first_bounds(stakes, pot, low, high)
   loop {
@@ -77,16 +77,26 @@ pub fn clearing_price(stakes: [Stake], pot: Micros) -> SharePrice {
   }
 
   prove every bend in bends { not (below(low, bend) and below(bend, high)) }
-  prove every i in 0..stakes.size { is_straight(stakes[i], low, high) } by {
-    prove bends[i] == stakes[i].start()
-    prove bends[stakes.size + i] == stakes[i].last_bend()
-  }
+  prove every stake in stakes { is_straight(stake, low, high) }
 
   slope = stakes.sum(stake => stake.slope_after(low))
   offset = stakes.sum(stake => stake.offset_after(low))
   price = SharePrice { micros: pot - offset, shares: slope }
   proof crossing(stakes, pot, low, high, price)
   price
+}
+
+// The order is only for speed. It's what makes each step of the search halve the bends.
+fn sorted_bends(stakes: [Stake]) -> List<SharePrice> {
+  claim every stake in stakes { result.has(stake.start()) and result.has(stake.last_bend()) }
+
+  var bends = stakes.map(stake => stake.start()) + stakes.map(stake => stake.last_bend())
+  prove every i in 0..stakes.size {
+    bends[i] == stakes[i].start() and bends[stakes.size + i] == stakes[i].last_bend()
+  }
+
+  bends.sort_with((a, b) => a.is_below(b))
+  bends
 }
 
 spec fn covers(pot: Int, stakes: [Stake], price: SharePrice) -> Bool {
