@@ -13,7 +13,11 @@ pub data ClassPayout {
   rest: Money,  // its part of what's left after the preferences, less any strike
 }
 
-pub fn ClassPayout.total(self) -> Money { @preference + @rest }
+pub fn ClassPayout.total(self) -> Money {
+  claim result.units == @preference.units + @rest.units
+
+  @preference + @rest
+}
 
 pub data Division {
   per_share: SharePrice,       // what each common share is paid

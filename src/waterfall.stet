@@ -70,7 +70,7 @@ pub fn settle(table: CapTable, sale: Sale, imposed: List<Bool>? = none) -> Outco
           == if imposed is some(given) {
             given[i]
           } else {
-            is_past(sale.price, result.classes[i].breakpoint)
+            result.classes[i].breakpoint is some(point) and sale.price > point
           }
       }
     }
