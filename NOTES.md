@@ -22,3 +22,21 @@
 6. Everyone who shares in the rest gets the same amount for each share, apart from strikes, caps
    and rounding.
 7. A class changes its choice at exactly the sale price that's printed for it.
+
+## Other rules
+- In a tie, a class keeps its preference and an option isn't exercised. Ties are judged on exact
+  amounts, so just above a breakpoint the gain may be less than a cent.
+- Equal ranks share a shortfall in proportion to their preferences, and a class's holders share its
+  payout in proportion to their shares.
+- Payouts are rounded down, first for classes and then for each class's holders. Spare cents go to
+  whoever lost the most by that, or to the earlier in the table.
+- The payout per share that strikes are compared with is exact. It's printed rounded down to six
+  places.
+- A class converts or exercises as a whole, and for its own payout, even if its holders own other
+  classes too. Every option counts as vested.
+- A participating class shares in the rest as the common shares that it would convert to.
+- A breakpoint is a sale price before costs, and supposes that the other classes choose well at that
+  price. "Never" means at no price up to the limit.
+- Holders in different classes are the same only if their names are spelled exactly alike.
+- A table is refused if it has an unknown field, two classes with one name, a holder twice in one
+  class, a class with no shares, or a cap that's below its preference or lacks `participates`.
