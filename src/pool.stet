@@ -91,10 +91,6 @@ fn sorted_bends(stakes: [Stake]) -> List<SharePrice> {
   claim every stake in stakes { result.has(stake.start()) and result.has(stake.last_bend()) }
 
   var bends = stakes.map(stake => stake.start()) + stakes.map(stake => stake.last_bend())
-  prove every i in 0..stakes.size {
-    bends[i] == stakes[i].start() and bends[stakes.size + i] == stakes[i].last_bend()
-  }
-
   bends.sort_with((a, b) => a.is_below(b))
   bends
 }

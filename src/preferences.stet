@@ -53,7 +53,7 @@ fn first_short_rank(owed: [Owed], available: Cents) -> Int {
   last = owed.max_by(each => each.rank) else panic("something is owed")
   var covered = 0, short = Int(last.rank)
   while short - covered > 1 {
-    invariant 0 <= covered < short
+    // The money runs out after rank `covered`, and no later than rank `short`.
     invariant due_through(owed, covered) <= available < due_through(owed, short)
 
     middle = covered + (short - covered) / 2

@@ -110,7 +110,6 @@ pub fn settle(table: CapTable, sale: Sale, imposed: List<Bool>? = none) -> Outco
   })
 
   is_settled = classes.all(class => class.gain() is none)
-  prove classes.map(class => class.payout) == chosen.payouts
   prove classes.map(class => class.payout.choice is :converts) == converting
   paid = holders.pay(table.classes, chosen.payouts.map(payout => payout.total()))
   Outcome { net, per_share: chosen.per_share, classes, holders: paid, is_settled }

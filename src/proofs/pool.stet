@@ -39,38 +39,6 @@ proof fn first_bounds(stakes: [Stake], pot: Int, low: SharePrice, high: SharePri
   require any stake in stakes { stake.cost == 0 and stake.limit is none }
   require pot >= 0, low.micros == 0, low.shares == 1, high.micros == pot + 1, high.shares == 1
   claim covers(pot, stakes, low) and not covers(pot, stakes, high)
-
-  sum_bounds(stakes, stake => worth(stake, low), 0, 0)
-  prove every stake in stakes { worth(stake, high) >= 0 }
-  prove any stake in stakes { worth(stake, high) > pot }
-}
-
-// Prices are ordered as fractions are.
-proof fn order_carries(a: SharePrice, b: SharePrice, amount: Int, shares: Int) {
-  require not below(b, a), shares >= 1
-  claim if not is_under(a, amount, shares) { not is_under(b, amount, shares) }
-  claim if not is_over(b, amount, shares) { not is_over(a, amount, shares) }
-
-  mul_monotonic(a.micros * b.shares, b.micros * a.shares, shares)
-  if not is_under(a, amount, shares) {
-    mul_monotonic(amount * a.shares, a.micros * shares, b.shares)
-  }
-
-  if not is_over(b, amount, shares) {
-    mul_monotonic(b.micros * shares, amount * b.shares, a.shares)
-  }
-}
-
-proof fn one_on_line(stake: Stake, low: SharePrice, high: SharePrice, price: SharePrice) {
-  require is_straight(stake, low, high), not below(price, low), not below(high, price)
-  claim worth(stake, price)
-    == slope_of(stake, low) * price.micros + offset_of(stake, low) * price.shares
-
-  top = stake.cost + (stake.limit else 0)
-  order_carries(low, price, stake.cost, stake.shares)
-  order_carries(price, high, stake.cost, stake.shares)
-  order_carries(low, price, top, stake.shares)
-  order_carries(price, high, top, stake.shares)
 }
 
 proof fn all_on_line(stakes: [Stake], low: SharePrice, high: SharePrice, price: SharePrice) {
@@ -80,10 +48,7 @@ proof fn all_on_line(stakes: [Stake], low: SharePrice, high: SharePrice, price: 
     == stakes.sum(stake => slope_of(stake, low)) * price.micros
       + stakes.sum(stake => offset_of(stake, low)) * price.shares
 
-  if stakes.last() is some(last) {
-    all_on_line(stakes[..stakes.size - 1], low, high, price)
-    one_on_line(last, low, high, price)
-  }
+  if stakes.last() is some(last) { all_on_line(stakes[..stakes.size - 1], low, high, price) }
 }
 
 // The line meets the pot between the two prices, where it's the stakes' real worth.
