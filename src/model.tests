@@ -16,7 +16,7 @@ type Kind =
   | common
   | options(strike: Tenths)
   // room is the cap less the preference
-  | preferred(preference: Pennies, rank: Tier, room: Pennies?)
+  | preferred(preference: Pennies, rank: Tier, room: Pennies?, converts_to: Count?)
 
 data Class { shares: Count, kind: Kind }
 type Others = List<Class> where it.size <= 6
@@ -33,14 +33,21 @@ fn real_class(name: Str, class: Class) -> ShareClass {
   match class.kind {
     :common => samples.common(class.shares, name)
     :options(strike) => samples.options(name, class.shares, Strike.units(strike * 1000))
-    :preferred(preference, rank, room) => {
+    :preferred(preference, rank, room, converts_to) => {
       participation: Participation = match room {
         none => :uncapped
         some(0) => :non_participating
         some(cents) => :capped(Money.units(preference + cents))
       }
 
-      samples.preferred(name, class.shares, Money.units(preference), participation, rank)
+      samples.preferred(
+        name,
+        class.shares,
+        Money.units(preference),
+        participation,
+        rank,
+        converts_to,
+      )
     }
   }
 }
@@ -49,16 +56,18 @@ fn real_table(classes: [Class]) -> CapTable {
   CapTable(List.filled_by(classes.size, i => real_class("Class {i}", classes[i])))
 }
 
-// A class that converts simply becomes common.
+// Every class counts as the shares that it would convert to, and one that does becomes common.
 fn model_payouts(listed: [Class], converting: [Bool], net: Int) -> List<Fraction> {
   classes = List.filled_by(listed.size, i => {
-    if converting[i] { Class { ..listed[i], kind: :common } } else { listed[i] }
+    class = listed[i]
+    shares = if class.kind is :preferred(_, _, _, some(count)) { count } else { class.shares }
+    Class { shares, kind: if converting[i] { :common } else { class.kind } }
   })
 
   var paid = List.filled(classes.size, Fraction { top: 0, bottom: 1 }), left = net
   for tier in 1..=3 {
     owed = classes.map(class => match class.kind {
-      :preferred(preference, rank, _) if rank == tier => Int(preference)
+      :preferred(preference, rank, _, _) if rank == tier => Int(preference)
       else => 0
     })
 
@@ -99,7 +108,7 @@ fn share_rest(classes: [Class], exercised: Int, left: Int) -> List<Fraction>? {
 
   for _ in classes {
     for i, class in classes {
-      :preferred(_, _, some(room)) = class.kind else continue
+      :preferred(_, _, some(room), _) = class.kind else continue
       if is_sharing[i] and pot * class.shares > room * 10 * shares {
         is_sharing[i] = false
         pot -= room * 10
@@ -116,7 +125,7 @@ fn share_rest(classes: [Class], exercised: Int, left: Int) -> List<Fraction>? {
         if is_sharing[i] != (pot > strike * shares) { return none }
         if is_sharing[i] { top -= strike * class.shares * shares }
       }
-      :preferred(_, _, some(room)) if not is_sharing[i] => top = room * 10 * shares
+      :preferred(_, _, some(room), _) if not is_sharing[i] => top = room * 10 * shares
       else => {}
     }
 
@@ -140,7 +149,7 @@ fn check_sale(classes: [Class], net: Int) -> waterfall.Outcome {
       expect (class.payout.choice is :exercises) == (exact[i].top > 0)
     }
 
-    if classes[i].kind is not :preferred(_, _, _) { continue }
+    if classes[i].kind is not :preferred(_, _, _, _) { continue }
 
     var changed = copy converting
     changed[i] = not changed[i]
@@ -176,14 +185,15 @@ test "each class changes its choice at its breakpoint" (founders: Count, others:
 
 test "every price agrees with the model, for a table with each kind of class" {
   classes = [
-    Class { shares: 3, kind: :preferred(7, 2, 0) },
+    Class { shares: 3, kind: :preferred(7, 2, 0, none) },
     Class { shares: 2, kind: :common },
-    Class { shares: 5, kind: :preferred(11, 2, 9) },
-    Class { shares: 1, kind: :preferred(1, 1, none) },
+    Class { shares: 5, kind: :preferred(11, 2, 9, none) },
+    Class { shares: 1, kind: :preferred(1, 1, none, none) },
     Class { shares: 4, kind: :options(15) },
     Class { shares: 2, kind: :options(40) },
-    Class { shares: 3, kind: :preferred(0, 3, 0) },
+    Class { shares: 3, kind: :preferred(0, 3, 0, none) },
+    Class { shares: 2, kind: :preferred(5, 1, 4, 7) },
   ]
 
-  for net in 0..=120 { _ = check_sale(classes, net) }
+  for net in 0..=160 { _ = check_sale(classes, net) }
 }

@@ -18,6 +18,25 @@ test "a class keeps its preference at its breakpoint, and converts a cent above 
   expect outcome.is_settled
 }
 
+test "a class chooses by the common shares that it converts to, and not by those that it holds" {
+  table = CapTable([common(75), preferred("Seed", 25, 100, converts_to: 50)])
+  expect settle(table, Sale { price: 250 }).choice(1) == :keeps_preference
+  expect settle(table, Sale { price: 250.01 }).choice(1) == :converts
+
+  outcome = settle(table, Sale { price: 300 })
+  expect outcome.totals() == [180, 120]
+  expect outcome.classes.map(class => class.breakpoint) == [none, 250]
+  expect outcome.classes.map(class => class.alternative) == [none, 100]
+}
+
+test "a class participates as the common shares that it would convert to" {
+  table = CapTable([common(75), preferred("Seed", 100, 100, :capped(200), converts_to: 25)])
+  outcome = settle(table, Sale { price: 300 })
+  expect outcome.totals() == [150, 150]
+  expect outcome.classes.map(class => class.breakpoint) == [none, 800]
+  expect outcome.classes.map(class => class.alternative) == [none, 75]
+}
+
 test "costs come off the price, and raise each breakpoint" {
   table = CapTable([common(75), preferred("Seed", 25, 100), options("Options", 10, 8)])
   outcome = settle(table, Sale { price: 420, costs: 30 })
