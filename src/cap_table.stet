@@ -1,6 +1,8 @@
 // Who owns a company, and on what terms. A CapTable is checked as it's built, so any sale can be
 // divided among the classes of one.
-import ./money { Money, Shares, SomeShares, Strike, max_dollars, max_shares, to_micros }
+import ./money {
+  Money, Shares, SomeShares, Strike, max_dollars, max_shares, micros_per_cent, to_micros,
+}
 
 pub type Name = Text where not it.is_blank(), "can't be blank"
 
@@ -60,10 +62,16 @@ pub type ShareClass {
   pub readonly holdings: List<Holding>,
   pub readonly common_shares: SomeShares,  // what the whole class counts as, in common shares
 }
-  claim @holdings.sum(holding => holding.shares) > 0
+  claim is_allowed_count(shares_in(@holdings))
   claim if @terms is :preferred(terms) and terms.cap() is some(cap) { terms.preference <= cap }
 
 pub fn ShareClass.common(take name: Name, take holdings: List<Holding>) -> ShareClass {
+  claim succeeds == is_allowed_count(shares_in(old holdings))
+  claim if succeeds { result.name == old name and result.holdings == old holdings }
+  claim if succeeds {
+    result.terms is :common and result.common_shares == shares_in(old holdings)
+  }
+
   common_shares = count_shares(name, holdings)
   ShareClass { name, terms: :common, holdings, common_shares }
 }
@@ -75,6 +83,15 @@ pub fn ShareClass.preferred(
   terms: Preferred,
   converts_to: SomeShares? = none,
 ) -> ShareClass {
+  spec is_cap_too_low = terms.participation is :capped(most) and most < terms.preference
+
+  claim succeeds == (is_allowed_count(shares_in(old holdings)) and not is_cap_too_low)
+  claim if succeeds { result.name == old name and result.holdings == old holdings }
+  claim if succeeds { result.terms == :preferred(terms) }
+  claim if succeeds {
+    result.common_shares == if converts_to is some(count) { count } else { shares_in(old holdings) }
+  }
+
   shares = count_shares(name, holdings)
   if terms.cap() is some(cap) and cap < terms.preference { fail Problem.cap_below_preference(name) }
   ShareClass { name, terms: :preferred(terms), holdings, common_shares: converts_to else shares }
@@ -86,12 +103,22 @@ pub fn ShareClass.options(
   take holdings: List<Holding>,
   strike: Strike,
 ) -> ShareClass {
+  claim succeeds == is_allowed_count(shares_in(old holdings))
+  claim if succeeds { result.name == old name and result.holdings == old holdings }
+  claim if succeeds { result.terms == :options(strike) }
+  claim if succeeds { result.common_shares == shares_in(old holdings) }
+
   common_shares = count_shares(name, holdings)
   ShareClass { name, terms: :options(strike), holdings, common_shares }
 }
 
+pub spec fn shares_in(holdings: [Holding]) -> Int { holdings.sum(holding => holding.shares) }
+
+pub spec fn is_allowed_count(shares: Int) -> Bool { 1 <= shares <= max_shares }
+
 fn count_shares(class_name: Str, holdings: [Holding]) -> SomeShares {
-  claim if succeeds { result == holdings.sum(holding => holding.shares) }
+  claim succeeds == is_allowed_count(shares_in(holdings))
+  claim if succeeds { result == shares_in(holdings) }
 
   total = holdings.sum(holding => i128(holding.shares))
   if total == 0 { fail Problem.no_shares(class_name) }
@@ -100,6 +127,8 @@ fn count_shares(class_name: Str, holdings: [Holding]) -> SomeShares {
 
 // Returns the largest sum that the class's terms name, in millionths of a dollar.
 fn ShareClass.micros_named(self) -> i128 {
+  claim result == largest_sum(self)
+
   match @terms {
     :common => 0
     :preferred(terms) => to_micros(terms.cap() else terms.preference)
@@ -107,15 +136,47 @@ fn ShareClass.micros_named(self) -> i128 {
   }
 }
 
+pub spec fn largest_sum(class: ShareClass) -> Int {
+  match class.terms {
+    :common => 0
+    :options(strike) => strike.units * class.common_shares
+    :preferred(terms) => match terms.participation {
+      :capped(cap) => cap.units * micros_per_cent
+      :non_participating | :uncapped => terms.preference.units * micros_per_cent
+    }
+  }
+}
+
+pub spec fn is_within_limits(classes: [ShareClass]) -> Bool {
+  classes.sum(class => class.common_shares) <= max_shares
+    and classes.sum(class => largest_sum(class)) <= max_dollars * 100 * micros_per_cent
+}
+
+spec fn has_distinct_names(classes: [ShareClass]) -> Bool {
+  every j in 0..classes.size {
+    every i in 0..j { classes[i].name != classes[j].name }
+  }
+}
+
 pub type CapTable { pub readonly classes: List<ShareClass> }
   // Otherwise there might be nobody to take what's left after the preferences.
   claim any class in @classes { class.terms is :common }
+  claim is_within_limits(@classes)
 
 pub fn CapTable.new(take classes: List<ShareClass>) -> CapTable {
   claim if succeeds { identical(result.classes, old classes) }
+  claim succeeds
+    == (has_distinct_names(old classes)
+      and is_within_limits(old classes)
+      and any class in old classes { class.terms is :common })
 
   var names = Set<Text>()
-  for class in classes {
+  for at, class in classes {
+    invariant has_distinct_names(classes[..at])
+    invariant every name: Text {
+      names.has(name) == any i in 0..at { classes[i].name == name }
+    }
+
     if names.has(class.name) { fail Problem.repeated_name(class.name) }
     names.add(class.name)
   }

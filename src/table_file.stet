@@ -1,6 +1,8 @@
 // Reads a cap table from JSON. README.md describes the format.
 import json { Json }
-import ./cap_table { CapTable, Holding, Name, Participation, Preferred, Rank, ShareClass }
+import ./cap_table {
+  CapTable, Holding, Name, Participation, Preferred, Rank, ShareClass, shares_in,
+}
 import ./money { Money, Shares, SomeShares, Strike }
 
 data File { classes: List<Entry> }
@@ -30,6 +32,8 @@ pub fn parse(source: [u8]) -> CapTable {
 }
 
 fn to_class(entry: Entry) -> ShareClass {
+  claim if succeeds { is_as_written(entry, result) }
+
   match entry {
     :common(class) => ShareClass.common(class.name, to_holdings(class.holders))
     :options(class) => ShareClass.options(class.name, to_holdings(class.holders), class.strike)
@@ -57,4 +61,41 @@ fn PreferredEntry.participation(self) -> Participation {
 
 fn to_holdings(holders: Holders) -> List<Holding> {
   holders.map((holder, shares) => Holding { holder, shares })
+}
+
+// The class has just what the file's entry says.
+spec fn is_as_written(entry: Entry, class: ShareClass) -> Bool {
+  match entry {
+    :common(written) => class.name == written.name
+      and has_holders(class, written.holders)
+      and class.terms is :common
+      and class.common_shares == shares_in(class.holdings)
+    :options(written) => class.name == written.name
+      and has_holders(class, written.holders)
+      and class.terms == :options(written.strike)
+      and class.common_shares == shares_in(class.holdings)
+    :preferred(written) => class.name == written.name
+      and has_holders(class, written.holders)
+      and class.terms is :preferred(terms)
+      and has_terms(terms, written)
+      and class.common_shares
+        == if written.converts_to is some(count) { count } else { shares_in(class.holdings) }
+  }
+}
+
+spec fn has_holders(class: ShareClass, holders: Holders) -> Bool {
+  entries = holders.entry_list()
+  class.holdings.size == entries.size and every i, entry in entries {
+    class.holdings[i].holder == entry.key and class.holdings[i].shares == entry.value
+  }
+}
+
+spec fn has_terms(terms: Preferred, written: PreferredEntry) -> Bool {
+  terms.preference == written.preference
+    and terms.rank == written.rank
+    and match terms.participation {
+      :non_participating => not written.participates
+      :uncapped => written.participates and written.cap is none
+      :capped(cap) => written.participates and written.cap == cap
+    }
 }
