@@ -30,6 +30,7 @@ pub fn divide(table: CapTable, net: Money, converting: [Bool]) -> Division {
   claim adds_up(result, net)
   claim follows_terms(table, result)
   claim respects_ranks(table, result)
+  claim shares_ranks(table, result)
   claim every i in 0..converting.size {
     (result.payouts[i].choice is :converts)
       == (converting[i] and table.classes[i].terms is :preferred(_))
@@ -50,6 +51,14 @@ pub fn divide(table: CapTable, net: Money, converting: [Bool]) -> Division {
     preference: Money.units(paid[i]),
     rest: Money.units(rest[i]),
   })
+
+  prove every i in 0..classes.size {
+    if classes[i].terms is :preferred(terms) {
+      rank_is_owed(classes, payouts, terms.rank) == preferences.due_to_rank(owed, terms.rank)
+        and rank_is_paid(classes, payouts, terms.rank)
+          == preferences.paid_to_rank(owed, paid, terms.rank)
+    }
+  }
 
   Division { per_share, payouts }
 }
@@ -163,4 +172,49 @@ pub spec fn waits_its_turn(
   }
 
   payout.rest == 0
+}
+
+// The classes that keep preferences of one rank share what it's paid in proportion to them.
+pub spec fn shares_ranks(table: CapTable, division: Division) -> Bool {
+  classes = table.classes
+  payouts = division.payouts
+  payouts.size == classes.size and every i in 0..classes.size {
+    if classes[i].terms is :preferred(terms) and payouts[i].choice is :keeps_preference {
+      rounding.is_pro_rata(
+        payouts[i].preference.units,
+        rank_is_paid(classes, payouts, terms.rank),
+        terms.preference.units,
+        rank_is_owed(classes, payouts, terms.rank),
+      )
+    }
+  }
+}
+
+pub spec fn rank_is_owed(classes: [ShareClass], payouts: [ClassPayout], rank: Int) -> Int {
+  require payouts.size == classes.size
+
+  range_list(0, classes.size).sum(i => {
+    if has_rank(classes[i], rank) {
+      kept_preference(classes[i], payouts[i].choice is :converts)
+    } else {
+      0
+    }
+  })
+}
+
+pub spec fn rank_is_paid(classes: [ShareClass], payouts: [ClassPayout], rank: Int) -> Int {
+  require payouts.size == classes.size
+
+  range_list(0, classes.size).sum(i => {
+    if has_rank(classes[i], rank) { payouts[i].preference.units } else { 0 }
+  })
+}
+
+pub spec fn has_rank(class: ShareClass, rank: Int) -> Bool {
+  class.terms is :preferred(terms) and terms.rank == rank
+}
+
+// The cents that a class is owed before anything is shared.
+pub spec fn kept_preference(class: ShareClass, converts: Bool) -> Int {
+  if class.terms is :preferred(terms) and not converts { terms.preference.units } else { 0 }
 }

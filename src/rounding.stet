@@ -26,6 +26,11 @@ pub spec fn is_within_a_cent(cents: Int, exact: Int, per_cent: Int) -> Bool {
   (cents - 1) * per_cent < exact < (cents + 1) * per_cent
 }
 
+// `cents` is less than a cent away from the part of `total` that `weight` is of `whole`.
+pub spec fn is_pro_rata(cents: Int, total: Int, weight: Int, whole: Int) -> Bool {
+  if whole == 0 { cents == 0 } else { is_within_a_cent(cents, total * weight, whole) }
+}
+
 proof fn parts_add_up(exact: [i128], per_cent: Int, cents: [Int], lost: [Int]) {
   require cents.size == exact.size, lost.size == exact.size
   require every i in 0..exact.size { exact[i] == cents[i] * per_cent + lost[i] }
