@@ -57,6 +57,11 @@ pub fn settle(table: CapTable, sale: Sale, imposed: List<Bool>? = none) -> Outco
     result.holders.sum(payout => payout.amount.units) == result.net.units
   }
 
+  claim if succeeds { holders.lists_each_holder(table.classes, result.holders) }
+  claim if succeeds {
+    holders.follows_shares(table.classes, class_totals(result), result.holders)
+  }
+
   claim if succeeds { division.adds_up(as_division(result), result.net) }
   claim if succeeds { division.follows_terms(table, as_division(result)) }
   claim if succeeds { division.respects_ranks(table, as_division(result)) }
@@ -135,6 +140,10 @@ fn changed_alone(table: CapTable, net: Money, converting: [Bool], index: Size) -
 
 spec fn choices(outcome: Outcome) -> List<Bool> {
   outcome.classes.map(class => class.payout.choice is :converts)
+}
+
+spec fn class_totals(outcome: Outcome) -> List<Money> {
+  outcome.classes.map(class => class.payout.total())
 }
 
 spec fn as_division(outcome: Outcome) -> Division {
