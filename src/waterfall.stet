@@ -35,6 +35,10 @@ pub data ClassOutcome {
 
 // Returns how much more the class would get by changing its choice alone, or none if it wouldn't.
 pub fn ClassOutcome.gain(self) -> Money? {
+  spec more = (@alternative?.units else 0) - @payout.preference.units - @payout.rest.units
+
+  claim if result is some(amount) { amount.units == more and more > 0 } else { more <= 0 }
+
   amount = try @alternative
   if amount > @payout.total() { amount - @payout.total() } else { none }
 }
@@ -82,6 +86,22 @@ pub fn settle(table: CapTable, sale: Sale, imposed: List<Bool>? = none) -> Outco
     }
   }
 
+  // Each class is listed under its own name, with what it would get by changing its choice alone.
+  claim if succeeds {
+    result.classes.size == table.classes.size and every i, class in table.classes {
+      result.classes[i].name == class.name
+        and if class.terms is :preferred(_) {
+          result.classes[i].alternative == changed_alone(table, result.net, choices(result), i)
+        } else {
+          result.classes[i].alternative is none
+        }
+    }
+  }
+
+  claim if succeeds {
+    as_division(result) == division.divide(table, result.net, choices(result))
+  }
+
   // The result is settled just when no class would be paid more by changing its choice alone.
   claim if succeeds {
     result.is_settled == every i in 0..table.classes.size {
@@ -119,6 +139,21 @@ pub fn settle(table: CapTable, sale: Sale, imposed: List<Bool>? = none) -> Outco
   prove classes.map(class => class.payout.choice is :converts) == converting
   paid = holders.pay(table.classes, chosen.payouts.map(payout => payout.total()))
   Outcome { net, per_share: chosen.per_share, classes, holders: paid, is_settled }
+}
+
+// A class's other choice is just what it's paid when that choice is imposed on it alone.
+pub proof fn alternative_is_paid(table: CapTable, sale: Sale, imposed: List<Bool>?, index: Size) {
+  require if imposed is some(given) { given.size == table.classes.size }
+  require index < table.classes.size, table.classes[index].terms is :preferred(_)
+  claim if settle(table, sale, imposed) returns outcome {
+    if settle(
+      table,
+      sale,
+      choices(outcome).with_item_at(index, not choices(outcome)[index]),
+    ) returns other {
+      outcome.classes[index].alternative == other.classes[index].payout.total()
+    }
+  }
 }
 
 // A class that would get the same either way keeps its preference.
