@@ -1,4 +1,6 @@
 // Divides a net price among the classes, once it's known which of them convert.
+part proofs/division
+
 import ./cap_table { CapTable, ShareClass }
 import ./money { Money, micros_per_cent, to_micros }
 import ./pool { SharePrice, Stake }
@@ -31,6 +33,8 @@ pub fn divide(table: CapTable, net: Money, converting: [Bool]) -> Division {
   claim follows_terms(table, result)
   claim respects_ranks(table, result)
   claim shares_ranks(table, result)
+  claim has_exact_price(table, net, result)
+  claim is_rounded_fairly(table, result)
   claim every i in 0..converting.size {
     (result.payouts[i].choice is :converts)
       == (converting[i] and table.classes[i].terms is :preferred(_))
@@ -52,15 +56,10 @@ pub fn divide(table: CapTable, net: Money, converting: [Bool]) -> Division {
     rest: Money.units(rest[i]),
   })
 
-  prove every i in 0..classes.size {
-    if classes[i].terms is :preferred(terms) {
-      rank_is_owed(classes, payouts, terms.rank) == preferences.due_to_rank(owed, terms.rank)
-        and rank_is_paid(classes, payouts, terms.rank)
-          == preferences.paid_to_rank(owed, paid, terms.rank)
-    }
-  }
-
-  Division { per_share, payouts }
+  divided = Division { per_share, payouts }
+  proof ranks_are_shared(table, divided, owed, paid)
+  proof rest_is_shared(table, net, divided, owed, exact, rest)
+  divided
 }
 
 pub fn owed_to(class: ShareClass, converts: Bool) -> Owed {
@@ -72,6 +71,10 @@ pub fn owed_to(class: ShareClass, converts: Bool) -> Owed {
 }
 
 pub fn stake_of(class: ShareClass, converts: Bool) -> Stake {
+  claim every price: SharePrice {
+    pool.worth(result, price) == exact_rest(class, converts, price)
+  }
+
   shares = class.common_shares
   match class.terms {
     :common => Stake { shares }
@@ -217,4 +220,64 @@ pub spec fn has_rank(class: ShareClass, rank: Int) -> Bool {
 // The cents that a class is owed before anything is shared.
 pub spec fn kept_preference(class: ShareClass, converts: Bool) -> Int {
   if class.terms is :preferred(terms) and not converts { terms.preference.units } else { 0 }
+}
+
+// At the payout per share, the classes' exact payouts add up to the net price. Only at a price of
+// nothing may they be more, which is when the preferences can't be paid in full.
+pub spec fn has_exact_price(table: CapTable, net: Money, division: Division) -> Bool {
+  if division.payouts.size != table.classes.size { return false }
+  price = division.per_share
+  over = exact_sum(table.classes, choices(division), price) - scaled(net.units, price)
+  over == 0 or (over > 0 and price.micros == 0)
+}
+
+// The spare cents go to the classes that lost the most by rounding down, or to the earlier in a
+// tie.
+pub spec fn is_rounded_fairly(table: CapTable, division: Division) -> Bool {
+  division.payouts.size == table.classes.size
+    and rounding.is_closest(
+      division.payouts.map(payout => payout.rest.units),
+      exact_rests(table.classes, choices(division), division.per_share),
+      scaled(1, division.per_share),
+    )
+}
+
+// Says for each class whether it converts.
+pub spec fn choices(division: Division) -> List<Bool> {
+  division.payouts.map(payout => payout.choice is :converts)
+}
+
+// An exact amount is in millionths of a dollar times `price.shares`, which makes it whole.
+pub spec fn scaled(cents: Int, price: SharePrice) -> Int { cents * micros_per_cent * price.shares }
+
+// A class's exact part of what's left after the preferences, at a payout per share.
+pub spec fn exact_rest(class: ShareClass, converts: Bool, price: SharePrice) -> Int {
+  as_common = class.common_shares * price.micros
+  match class.terms {
+    :common => as_common
+    :options(strike) => max(as_common - strike.units * class.common_shares * price.shares, 0)
+    :preferred(_) if converts => as_common
+    :preferred(terms) => match terms.participation {
+      :non_participating => 0
+      :uncapped => as_common
+      :capped(cap) => min(as_common, scaled(cap.units - terms.preference.units, price))
+    }
+  }
+}
+
+pub spec fn exact_rests(classes: [ShareClass], converting: [Bool], price: SharePrice) -> List<Int> {
+  require converting.size == classes.size
+
+  range_list(0, classes.size).map(i => exact_rest(classes[i], converting[i], price))
+}
+
+// A class's exact payout, if every preference that's kept is paid in full.
+pub spec fn exact_payout(class: ShareClass, converts: Bool, price: SharePrice) -> Int {
+  scaled(kept_preference(class, converts), price) + exact_rest(class, converts, price)
+}
+
+pub spec fn exact_sum(classes: [ShareClass], converting: [Bool], price: SharePrice) -> Int {
+  require converting.size == classes.size
+
+  range_list(0, classes.size).sum(i => exact_payout(classes[i], converting[i], price))
 }

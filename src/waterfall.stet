@@ -70,6 +70,11 @@ pub fn settle(table: CapTable, sale: Sale, imposed: List<Bool>? = none) -> Outco
   claim if succeeds { division.follows_terms(table, as_division(result)) }
   claim if succeeds { division.respects_ranks(table, as_division(result)) }
   claim if succeeds { division.shares_ranks(table, as_division(result)) }
+  claim if succeeds {
+    division.has_exact_price(table, result.net, as_division(result))
+  }
+
+  claim if succeeds { division.is_rounded_fairly(table, as_division(result)) }
 
   // Left to choose, a preferred class converts just when the price is above its reported
   // breakpoint.
