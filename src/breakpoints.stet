@@ -5,25 +5,41 @@
 // strike is the cap. Seen that way no choices are left, and what the classes get in all rises
 // steadily with the payout per share. A class's breakpoint is that total, where its option starts
 // to pay.
+part proofs/breakpoints
+
 import ./cap_table { CapTable, ShareClass }
-import ./division
+import ./division { exact_payout, scaled }
 import ./money { Money, max_dollars, micros_per_cent, to_micros }
-import ./pool { Stake }
+import ./pool { SharePrice, Stake }
 
 // Returns, for each class, the highest net price at which it doesn't convert or exercise. That's
 // none if it doesn't at any price up to `max_dollars`.
 pub fn find(table: CapTable) -> List<Money?> {
   claim result.size == table.classes.size
+  claim every i, class in table.classes { is_breakpoint(result[i], table.classes, class, 0) }
 
   classes = table.classes
   preferences = classes.sum(class => Int(division.owed_to(class, converts: false).cents))
   stakes = classes.map(class => division.stake_of(class, converts: false))
     + classes.filter_map(right_to_convert)
 
+  prove every price: SharePrice {
+    best_sum(classes, price) == worth_of_all(preferences, stakes, price)
+  } by {
+    stakes_are_best(classes, price)
+  }
+
   classes.map(class => breakpoint(class, preferences, stakes))
 }
 
 fn breakpoint(class: ShareClass, preferences: Int, stakes: [Stake]) -> Money? {
+  proved require preferences >= 0
+  claim if turning_price(class) is some(price) {
+    is_listed_as(result, worth_of_all(preferences, stakes, price) / scaled(1, price))
+  } else {
+    result is none
+  }
+
   right = match class.terms {
     :common => return none
     :preferred(_) => try right_to_convert(class)
@@ -38,6 +54,52 @@ fn breakpoint(class: ShareClass, preferences: Int, stakes: [Stake]) -> Money? {
 
 // A class that participates without a cap has nothing to gain by converting, so it has none.
 fn right_to_convert(class: ShareClass) -> Stake? {
+  claim every price: SharePrice {
+    (if result is some(right) { pool.worth(right, price) } else { 0 })
+      == best_payout(class, price) - exact_payout(class, false, price)
+  }
+
   :preferred(terms) = class.terms else return none
   Stake { shares: class.common_shares, cost: to_micros(try terms.cap()) }
+}
+
+// The rules below are written from the classes' terms, and use none of the code above.
+
+// `point` is the most whole cents that the classes and the costs take in all, when every class
+// chooses well and a share is paid this class's turning price.
+pub spec fn is_breakpoint(
+  point: Money?,
+  classes: [ShareClass],
+  class: ShareClass,
+  costs: Int,
+) -> Bool {
+  price = turning_price(class) else return point is none
+  is_listed_as(point, best_sum(classes, price) / scaled(1, price) + costs)
+}
+
+pub spec fn is_listed_as(point: Money?, cents: Int) -> Bool {
+  if point is some(amount) { amount.units == cents } else { cents > max_dollars * 100 }
+}
+
+// The payout per share above which a class's shares are worth more than its strike, or than the
+// most that it could get without converting.
+pub spec fn turning_price(class: ShareClass) -> SharePrice? {
+  shares = class.common_shares
+  match class.terms {
+    :common => none
+    :options(strike) => SharePrice { micros: strike.units * shares, shares }
+    :preferred(terms) => match terms.participation {
+      :non_participating => SharePrice { micros: terms.preference.units * micros_per_cent, shares }
+      :capped(cap) => SharePrice { micros: cap.units * micros_per_cent, shares }
+      :uncapped => none
+    }
+  }
+}
+
+pub spec fn best_payout(class: ShareClass, price: SharePrice) -> Int {
+  max(exact_payout(class, true, price), exact_payout(class, false, price))
+}
+
+pub spec fn best_sum(classes: [ShareClass], price: SharePrice) -> Int {
+  classes.sum(class => best_payout(class, price))
 }

@@ -76,6 +76,18 @@ pub fn settle(table: CapTable, sale: Sale, imposed: List<Bool>? = none) -> Outco
 
   claim if succeeds { division.is_rounded_fairly(table, as_division(result)) }
 
+  // A breakpoint depends only on the table and the costs, and not on the price or the choices.
+  claim if succeeds {
+    every i, class in table.classes {
+      breakpoints.is_breakpoint(
+        result.classes[i].breakpoint,
+        table.classes,
+        class,
+        sale.costs.units,
+      )
+    }
+  }
+
   // Left to choose, a preferred class converts just when the price is above its reported
   // breakpoint.
   claim if succeeds {
