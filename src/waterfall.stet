@@ -1,12 +1,14 @@
 // Divides a company's sale price among its preferred shares, common shares and options.
 //
 // This is the library's front door: build a CapTable, and pass it to `settle` with a Sale.
-import ./breakpoints
-import ./cap_table { CapTable }
-import ./division { ClassPayout, Division }
+part proofs/growth, proofs/best_choices
+
+import ./breakpoints { best_payout, best_sum, is_breakpoint, turning_price }
+import ./cap_table { CapTable, ShareClass }
+import ./division { ClassPayout, Division, exact_payout, exact_sum, scaled }
 import ./holders { HolderPayout }
-import ./money { Money }
-import ./pool { SharePrice }
+import ./money { Money, micros_per_cent }
+import ./pool { SharePrice, below }
 
 pub data Sale {
   price: Money,
@@ -79,27 +81,22 @@ pub fn settle(table: CapTable, sale: Sale, imposed: List<Bool>? = none) -> Outco
   // A breakpoint depends only on the table and the costs, and not on the price or the choices.
   claim if succeeds {
     every i, class in table.classes {
-      breakpoints.is_breakpoint(
-        result.classes[i].breakpoint,
-        table.classes,
-        class,
-        sale.costs.units,
-      )
+      is_breakpoint(result.classes[i].breakpoint, table.classes, class, sale.costs.units)
     }
   }
 
-  // Left to choose, a preferred class converts just when the price is above its reported
-  // breakpoint.
-  claim if succeeds {
-    every i in 0..table.classes.size {
-      if table.classes[i].terms is :preferred(_) {
-        choices(result)[i]
-          == if imposed is some(given) {
-            given[i]
-          } else {
-            result.classes[i].breakpoint is some(point) and sale.price > point
-          }
-      }
+  // Left to choose, a class converts or exercises just when the price is above its breakpoint.
+  claim if succeeds and imposed is none {
+    every class in result.classes {
+      (class.payout.choice is :converts | :exercises)
+        == (class.breakpoint is some(point) and sale.price > point)
+    }
+  }
+
+  claim if succeeds and imposed is none { chooses_well(table, as_division(result)) }
+  claim if succeeds and imposed is some(given) {
+    every i, class in table.classes {
+      choices(result)[i] == (given[i] and class.terms is :preferred(_))
     }
   }
 
@@ -138,6 +135,7 @@ pub fn settle(table: CapTable, sale: Sale, imposed: List<Bool>? = none) -> Outco
   })
 
   chosen = division.divide(table, net, converting)
+  proof if imposed is none { choices_are_best(table, sale, net, points, chosen) }
 
   // The breakpoints only propose the choices. Trying the other choice of each class is what shows
   // that they're settled, to the cent.
@@ -188,6 +186,17 @@ fn changed_alone(table: CapTable, net: Money, converting: [Bool], index: Size) -
   var changed = copy converting
   changed[index] = not changed[index]
   division.divide(table, net, changed).payouts[index].total()
+}
+
+// A class converts just when that's worth more to it, at the payout per share.
+spec fn chooses_well(table: CapTable, divided: Division) -> Bool {
+  divided.payouts.size == table.classes.size and every i, class in table.classes {
+    (divided.payouts[i].choice is :converts) == gains_by_converting(class, divided.per_share)
+  }
+}
+
+spec fn gains_by_converting(class: ShareClass, price: SharePrice) -> Bool {
+  exact_payout(class, true, price) > exact_payout(class, false, price)
 }
 
 spec fn choices(outcome: Outcome) -> List<Bool> {
