@@ -1,14 +1,17 @@
 // Divides a company's sale price among its preferred shares, common shares and options.
 //
 // This is the library's front door: build a CapTable, and pass it to `settle` with a Sale.
-part proofs/growth, proofs/best_choices
+part proofs/growth, proofs/best_choices, proofs/settled
 
 import ./breakpoints { best_payout, best_sum, is_breakpoint, turning_price }
 import ./cap_table { CapTable, ShareClass }
-import ./division { ClassPayout, Division, exact_payout, exact_sum, scaled }
+import ./division {
+  ClassPayout, Division, exact_payout, exact_rest, exact_sum, kept_preference, scaled,
+}
 import ./holders { HolderPayout }
 import ./money { Money, micros_per_cent }
 import ./pool { SharePrice, below }
+import ./rounding { is_ahead_fairly }
 
 pub data Sale {
   price: Money,
@@ -125,6 +128,9 @@ pub fn settle(table: CapTable, sale: Sale, imposed: List<Bool>? = none) -> Outco
     }
   }
 
+  // Left to choose, it always is.
+  claim if succeeds and imposed is none { result.is_settled }
+
   if sale.costs > sale.price { fail CostsExceedPrice {} }
   net: Money = sale.price - sale.costs
 
@@ -149,6 +155,13 @@ pub fn settle(table: CapTable, sale: Sale, imposed: List<Bool>? = none) -> Outco
       none
     },
   })
+
+  prove division.choices(chosen) == converting
+  prove every i, class in table.classes {
+    if imposed is none and class.terms is :preferred(_) {
+      is_good_start(table, net, converting, chosen, i)
+    }
+  }
 
   is_settled = classes.all(class => class.gain() is none)
   prove classes.map(class => class.payout.choice is :converts) == converting
@@ -183,9 +196,24 @@ fn changed_alone(table: CapTable, net: Money, converting: [Bool], index: Size) -
       converting.with_item_at(index, not converting[index]),
     ).payouts[index].total()
 
+  claim every chosen: Division {
+    if is_good_start(table, net, converting, chosen, index) {
+      result.units <= cents_of(chosen.payouts[index])
+    }
+  }
+
   var changed = copy converting
   changed[index] = not changed[index]
-  division.divide(table, net, changed).payouts[index].total()
+  divided = division.divide(table, net, changed)
+  prove every chosen: Division {
+    if is_good_start(table, net, converting, chosen, index) {
+      cents_of(divided.payouts[index]) <= cents_of(chosen.payouts[index])
+    }
+  } by {
+    no_gain(table, net, chosen, divided, index)
+  }
+
+  divided.payouts[index].total()
 }
 
 // A class converts just when that's worth more to it, at the payout per share.
