@@ -64,11 +64,13 @@ pub fn clearing_price(stakes: [Stake], pot: Micros) -> SharePrice {
   var low = SharePrice { micros: 0, shares: 1 }, high = SharePrice { micros: pot + 1, shares: 1 }
   proof first_bounds(stakes, pot, low, high)
   loop {
+    decreases bends.count(bend => below(low, bend) and below(bend, high))
     invariant below(low, high) and covers(pot, stakes, low) and not covers(pot, stakes, high)
 
     between = bends.filter(bend => low.is_below(bend) and bend.is_below(high))
     if between.is_empty() { break }
     middle = between[between.size / 2]
+    proof fewer_between(bends, low, middle, high)
     if total_scaled_worth(stakes, middle) <= pot * middle.shares {
       low = middle
     } else {

@@ -60,6 +60,7 @@ pub data Outcome {
 // the best ones, pass `imposed`, which says for each class in turn whether it converts.
 pub fn settle(table: CapTable, sale: Sale, imposed: List<Bool>? = none) -> Outcome {
   require if imposed is some(given) { given.size == table.classes.size }
+  claim terminates
   claim fails == (sale.costs > sale.price)
   claim if succeeds { result.net == sale.price - sale.costs }
   claim if succeeds {

@@ -63,3 +63,20 @@ proof fn crossing(stakes: [Stake], pot: Int, low: SharePrice, high: SharePrice, 
   all_on_line(stakes, low, high, high)
   all_on_line(stakes, low, high, price)
 }
+
+// Whichever end moves to `middle`, that bend is no longer between them, so the search ends.
+proof fn fewer_between(bends: [SharePrice], low: SharePrice, middle: SharePrice, high: SharePrice) {
+  spec left = bends.count(bend => below(low, bend) and below(bend, high))
+    - if bends.has(middle) { 1 } else { 0 }
+
+  require below(low, middle), below(middle, high)
+
+  claim bends.count(bend => below(low, bend) and below(bend, middle)) <= left
+  claim bends.count(bend => below(middle, bend) and below(bend, high)) <= left
+
+  if bends.last() is some(last) {
+    fewer_between(bends[..bends.size - 1], low, middle, high)
+    prove if below(last, middle) { below(last, high) }
+    prove if below(middle, last) { below(low, last) }
+  }
+}
