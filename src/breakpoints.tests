@@ -1,3 +1,4 @@
+import ./money { max_dollars }
 import ./samples { common, options, preferred }
 
 test "a class converts once its part as common is more than its cap" {

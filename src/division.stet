@@ -1,8 +1,8 @@
 // Divides a net price among the classes, once it's known which of them convert.
 part proofs/division
 
-import ./cap_table { CapTable, ShareClass }
-import ./money { Money, micros_per_cent, to_micros }
+import ./cap_table { CapTable, ShareClass, largest_sum }
+import ./money { Money, max_micros, micros_per_cent, to_micros }
 import ./pool { SharePrice, Stake }
 import ./preferences { Owed }
 import ./rounding
@@ -29,6 +29,7 @@ pub data Division {
 // `converting` has an entry for each class, which only matters if that class is preferred.
 pub fn divide(table: CapTable, net: Money, converting: [Bool]) -> Division {
   require converting.size == table.classes.size
+  claim never panics
   claim adds_up(result, net)
   claim follows_terms(table, result)
   claim respects_ranks(table, result)
@@ -41,13 +42,17 @@ pub fn divide(table: CapTable, net: Money, converting: [Bool]) -> Division {
   }
 
   classes = table.classes
+  prove every class in classes { 0 <= largest_sum(class) }
+  prove every class in classes { largest_sum(class) <= max_micros }
   owed = List.filled_by(classes.size, i => owed_to(classes[i], converting[i]))
+  proof owed_is_in_range(classes, owed)
   paid = preferences.pay(owed, net.units)
 
   left = net.units - paid.sum()
   stakes = List.filled_by(classes.size, i => stake_of(classes[i], converting[i]))
+  proof stakes_are_in_range(classes, stakes)
   per_share = pool.clearing_price(stakes, i128(left) * micros_per_cent)
-  exact = stakes.map(stake => i128(stake.scaled_worth(per_share)))
+  exact = stakes.map(stake => stake.scaled_worth(per_share))
   rest = rounding.to_cents(exact, per_share.shares * micros_per_cent, left)
 
   payouts = List.filled_by(classes.size, i => ClassPayout {
@@ -71,6 +76,9 @@ pub fn owed_to(class: ShareClass, converts: Bool) -> Owed {
 }
 
 pub fn stake_of(class: ShareClass, converts: Bool) -> Stake {
+  proved require largest_sum(class) <= max_micros
+  claim never panics
+  claim result.shares == class.common_shares and result.cost <= largest_sum(class)
   claim every price: SharePrice {
     pool.worth(result, price) == exact_rest(class, converts, price)
   }

@@ -1,7 +1,7 @@
 // The last stage of the waterfall, which passes each class's payout on to its holders.
 import decimal
 import ./cap_table { Holding, ShareClass, shares_in }
-import ./money { Cents, Money }
+import ./money { Cents, Money, max_cents }
 
 pub data HolderPayout { holder: Text, amount: Money }
 
@@ -10,6 +10,8 @@ pub data HolderPayout { holder: Text, amount: Money }
 pub fn pay(classes: [ShareClass], amounts: [Money]) -> List<HolderPayout> {
   require amounts.size == classes.size
   claim result.sum(payout => payout.amount.units) == amounts.sum(amount => amount.units)
+  proved require amounts.sum(amount => amount.units) <= max_cents
+  claim never panics
   claim lists_each_holder(classes, result)
   claim follows_shares(classes, amounts, result)
 
@@ -46,6 +48,8 @@ pub fn pay(classes: [ShareClass], amounts: [Money]) -> List<HolderPayout> {
           <= due_from(class, amounts[i], j, name, :up)
       }
 
+      prove amounts[..i].sum(amount => amount.units) + parts[..j].sum() + parts[j] <= max_cents
+      prove 0 <= (totals.get(holding.holder) else 0) + parts[j] <= max_cents
       totals.get_or_insert(holding.holder, 0) += parts[j]
     }
   }

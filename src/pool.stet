@@ -3,10 +3,13 @@
 part proofs/pool
 
 import decimal
-import ./money { Micros, SomeShares }
+import ./money { Micros, SomeShares, max_micros, max_shares }
+
+// The most that can be shared out is the largest price, with the most strikes added.
+pub type Proceeds = i128 where 0 <= it <= 2 * max_micros
 
 // An exact price of one share: `micros / shares` millionths of a dollar.
-pub data SharePrice { micros: Micros, shares: SomeShares }
+pub data SharePrice { micros: Proceeds, shares: SomeShares }
 
 pub fn SharePrice.is_below(self, other: SharePrice) -> Bool {
   claim result == below(self, other)
@@ -30,8 +33,10 @@ pub spec fn worth(stake: Stake, price: SharePrice) -> Int {
   if stake.limit is some(limit) { min(gain, limit * price.shares) } else { gain }
 }
 
-pub fn Stake.scaled_worth(self, price: SharePrice) -> Micros {
+pub fn Stake.scaled_worth(self, price: SharePrice) -> i128 {
+  claim never panics
   claim result == worth(self, price)
+  claim 0 <= result <= @shares * 2 * max_micros
 
   gain = price.micros * @shares - @cost * price.shares
   if gain <= 0 { return 0 }
@@ -47,15 +52,26 @@ fn Stake.last_bend(self) -> SharePrice {
 }
 
 pub fn total_scaled_worth(stakes: [Stake], price: SharePrice) -> i128 {
+  proved require stakes.sum(stake => stake.shares) <= 2 * max_shares
+  claim never panics
   claim result == stakes.sum(stake => worth(stake, price))
 
-  stakes.sum(stake => i128(stake.scaled_worth(price)))
+  prove every n in 0..=stakes.size {
+    stakes[..n].sum(stake => worth(stake, price)) <= 4 * max_shares * max_micros
+  } by {
+    worth_is_in_range(stakes[..n], price)
+  }
+
+  stakes.sum(stake => stake.scaled_worth(price))
 }
 
 // Returns the price at which the stakes are worth exactly `pot` in all. One of them has to be free
 // and unlimited, as common shares are, or there might be no such price.
 pub fn clearing_price(stakes: [Stake], pot: Micros) -> SharePrice {
   proved require any stake in stakes { stake.cost == 0 and stake.limit is none }
+  proved require stakes.sum(stake => stake.shares) <= max_shares
+  proved require stakes.sum(stake => stake.cost) <= max_micros
+  claim never panics
   claim stakes.sum(stake => worth(stake, result)) == pot * result.shares
 
   // The total worth is a straight line between one bend and the next, so bisect among the bends
@@ -81,8 +97,9 @@ pub fn clearing_price(stakes: [Stake], pot: Micros) -> SharePrice {
   prove every bend in bends { not (below(low, bend) and below(bend, high)) }
   prove every stake in stakes { is_straight(stake, low, high) }
 
-  slope = stakes.sum(stake => stake.slope_after(low))
-  offset = stakes.sum(stake => stake.offset_after(low))
+  proof line_is_in_range(stakes, pot, low, high)
+  slope = total_slope(stakes, low)
+  offset = total_offset(stakes, low)
   price = SharePrice { micros: pot - offset, shares: slope }
   proof crossing(stakes, pot, low, high, price)
   price
@@ -101,14 +118,43 @@ spec fn covers(pot: Int, stakes: [Stake], price: SharePrice) -> Bool {
   stakes.sum(stake => worth(stake, price)) <= pot * price.shares
 }
 
+fn total_slope(stakes: [Stake], price: SharePrice) -> Int {
+  proved require stakes.sum(stake => stake.shares) <= max_shares
+  claim never panics
+  claim result == stakes.sum(stake => slope_of(stake, price))
+
+  prove every n in 0..=stakes.size {
+    0 <= stakes[..n].sum(stake => slope_of(stake, price)) <= max_shares
+  }
+
+  stakes.sum(stake => stake.slope_after(price))
+}
+
+fn total_offset(stakes: [Stake], price: SharePrice) -> i128 {
+  claim never panics
+  claim result == stakes.sum(stake => offset_of(stake, price))
+
+  prove every n in 0..=stakes.size {
+    0 - n * max_micros <= stakes[..n].sum(stake => offset_of(stake, price)) <= n * max_micros
+  } by {
+    sum_bounds(stakes[..n], stake => offset_of(stake, price), 0 - max_micros, max_micros)
+  }
+
+  stakes.sum(stake => stake.offset_after(price))
+}
+
 // From `price` to its next bend, a stake is worth its slope times the price, plus its offset.
 fn Stake.slope_after(self, price: SharePrice) -> Int {
+  claim never panics
+  claim 0 <= result <= @shares
   claim result == slope_of(self, price)
 
   if price.is_below(@start()) or @is_full(price) { 0 } else { @shares }
 }
 
 fn Stake.offset_after(self, price: SharePrice) -> i128 {
+  claim never panics
+  claim 0 - max_micros <= result <= max_micros
   claim result == offset_of(self, price)
 
   if price.is_below(@start()) { return 0 }

@@ -1,7 +1,7 @@
 // The first stage of the waterfall, which pays the preferences by rank.
 import decimal
 import ./cap_table { Rank }
-import ./money { Cents }
+import ./money { Cents, max_cents }
 import ./rounding { is_pro_rata }
 
 pub data Owed { rank: Rank, cents: Cents }
@@ -9,6 +9,8 @@ pub data Owed { rank: Rank, cents: Cents }
 // Returns what's paid toward each preference. In the rank where the money runs out, it's shared in
 // proportion to what's owed.
 pub fn pay(owed: [Owed], available: Cents) -> List<Int> {
+  proved require owed.sum(each => each.cents) <= max_cents
+  claim never panics
   claim result.size == owed.size
   claim result.sum() == min(available, owed.sum(each => each.cents))
   claim every i in 0..owed.size { 0 <= result[i] <= owed[i].cents }

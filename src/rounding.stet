@@ -5,6 +5,7 @@
 pub fn to_cents(exact: [i128], per_cent: Int, total: Int) -> List<Int> {
   proved require per_cent > 0 and every amount in exact { amount >= 0 }
   proved require exact.sum() == total * per_cent
+  claim never panics
   claim result.size == exact.size and result.sum() == total
   claim every i in 0..exact.size { is_within_a_cent(result[i], exact[i], per_cent) }
   claim is_closest(result, exact, per_cent)

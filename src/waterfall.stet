@@ -60,6 +60,7 @@ pub data Outcome {
 // the best ones, pass `imposed`, which says for each class in turn whether it converts.
 pub fn settle(table: CapTable, sale: Sale, imposed: List<Bool>? = none) -> Outcome {
   require if imposed is some(given) { given.size == table.classes.size }
+  claim never panics
   claim terminates
   claim fails == (sale.costs > sale.price)
   claim if succeeds { result.net == sale.price - sale.costs }
@@ -190,6 +191,8 @@ fn is_past(price: Money, breakpoint: Money?) -> Bool { breakpoint is some(point)
 
 // Returns what the class at `index` would get if it made the other choice, and nobody else did.
 fn changed_alone(table: CapTable, net: Money, converting: [Bool], index: Size) -> Money {
+  proved require converting.size == table.classes.size and index < converting.size
+  claim never panics
   claim result
     == division.divide(
       table,

@@ -83,3 +83,22 @@ proof fn exact_sum_of_parts(
     exact_sum_of_parts(classes[..last], converting[..last], price, owed[..last], rests[..last])
   }
 }
+
+proof fn owed_is_in_range(classes: [ShareClass], owed: [Owed]) {
+  require owed.size == classes.size
+  require every i, class in classes { owed[i].cents * micros_per_cent <= largest_sum(class) }
+  claim owed.sum(each => each.cents) * micros_per_cent <= classes.sum(class => largest_sum(class))
+
+  last = classes.size - 1
+  if last >= 0 { owed_is_in_range(classes[..last], owed[..last]) }
+}
+
+proof fn stakes_are_in_range(classes: [ShareClass], stakes: [Stake]) {
+  require stakes.size == classes.size
+  require every i, class in classes {
+    stakes[i].shares == class.common_shares and stakes[i].cost <= largest_sum(class)
+  }
+
+  claim stakes.sum(stake => stake.shares) == classes.sum(class => class.common_shares)
+  claim stakes.sum(stake => stake.cost) <= classes.sum(class => largest_sum(class))
+}

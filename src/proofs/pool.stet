@@ -80,3 +80,28 @@ proof fn fewer_between(bends: [SharePrice], low: SharePrice, middle: SharePrice,
     prove if below(middle, last) { below(low, last) }
   }
 }
+
+proof fn worth_is_in_range(stakes: [Stake], price: SharePrice) {
+  claim 0
+    <= stakes.sum(stake => worth(stake, price))
+    <= stakes.sum(stake => stake.shares) * 2 * max_micros
+
+  if stakes.last() is some(last) { worth_is_in_range(stakes[..stakes.size - 1], price) }
+}
+
+proof fn line_is_in_range(stakes: [Stake], pot: Int, low: SharePrice, high: SharePrice) {
+  spec slope = stakes.sum(stake => slope_of(stake, low))
+  spec offset = stakes.sum(stake => offset_of(stake, low))
+
+  require every stake in stakes { is_straight(stake, low, high) }
+  require below(low, high), covers(pot, stakes, low), not covers(pot, stakes, high)
+
+  claim 1 <= slope <= stakes.sum(stake => stake.shares)
+  claim 0 - stakes.sum(stake => stake.cost) <= offset <= pot
+
+  all_on_line(stakes, low, high, low)
+  all_on_line(stakes, low, high, high)
+  sum_le(stakes, stake => 0 - stake.cost, stake => offset_of(stake, low))
+  prove slope >= 0
+  prove offset <= pot
+}
