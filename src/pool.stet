@@ -78,9 +78,10 @@ pub fn clearing_price(stakes: [Stake], pot: Micros) -> SharePrice {
   // until none is left between a price that the pot covers and one that it doesn't.
   bends = sorted_bends(stakes)
   var low = SharePrice { micros: 0, shares: 1 }, high = SharePrice { micros: pot + 1, shares: 1 }
-  proof first_bounds(stakes, pot, low, high)
   loop {
     decreases bends.count(bend => below(low, bend) and below(bend, high))
+
+    // The answer is at or above `low`, and below `high`.
     invariant below(low, high) and covers(pot, stakes, low) and not covers(pot, stakes, high)
 
     between = bends.filter(bend => low.is_below(bend) and bend.is_below(high))
@@ -122,10 +123,6 @@ fn total_slope(stakes: [Stake], price: SharePrice) -> Int {
   proved require stakes.sum(stake => stake.shares) <= max_shares
   claim never panics
   claim result == stakes.sum(stake => slope_of(stake, price))
-
-  prove every n in 0..=stakes.size {
-    0 <= stakes[..n].sum(stake => slope_of(stake, price)) <= max_shares
-  }
 
   stakes.sum(stake => stake.slope_after(price))
 }

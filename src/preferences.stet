@@ -83,8 +83,6 @@ proof fn all_or_nothing(owed: [Owed], paid: [Int], i: Int) {
   require is_paid or every j in 0..owed.size { owed[j].rank != rank or paid[j] == 0 }
 
   claim has_its_part(owed, paid, i)
-
-  prove paid_to_rank(owed, paid, rank) == if is_paid { due_to_rank(owed, rank) } else { 0 }
 }
 
 spec fn due_through(owed: [Owed], rank: Int) -> Int {

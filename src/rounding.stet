@@ -72,11 +72,6 @@ fn nth_largest(amounts: [Int], n: Int) -> Int {
 
   rising = amounts.sorted()
   at = amounts.size - n
-  prove rising[..at + 1].count(amount => amount > rising[at]) == 0
-  prove rising[at..].count(amount => amount >= rising[at]) == n
-  prove rising.count(amount => amount > rising[at])
-    < n
-    <= rising.count(amount => amount >= rising[at])
   rising[at]
 }
 

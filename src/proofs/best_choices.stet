@@ -43,10 +43,7 @@ proof fn best_is_most(classes: [ShareClass], converting: [Bool], price: SharePri
     }
 
   last = classes.size - 1
-  if last >= 0 {
-    best_is_most(classes[..last], converting[..last], price)
-    sum_of_last(classes, converting, price)
-  }
+  if last >= 0 { best_is_most(classes[..last], converting[..last], price) }
 }
 
 proof fn best_prices_in_order(table: CapTable, net: Int, low: SharePrice, high: SharePrice) {
@@ -58,7 +55,6 @@ proof fn best_prices_in_order(table: CapTable, net: Int, low: SharePrice, high: 
 
   best = classes.map(class => exact_payout(class, true, high) > exact_payout(class, false, high))
   best_is_most(classes, best, low)
-  best_is_most(classes, best, high)
   prices_in_order(table, best, net, low, high)
 }
 
@@ -70,10 +66,7 @@ proof fn fewer_have_turned(classes: [ShareClass], low: SharePrice, high: SharePr
     classes.count(class => has_turned(class, low)) < classes.count(class => has_turned(class, high))
   }
 
-  if classes.last() is some(last) {
-    fewer_have_turned(classes[..classes.size - 1], low, high)
-    prove if has_turned(last, low) { has_turned(last, high) }
-  }
+  if classes.last() is some(last) { fewer_have_turned(classes[..classes.size - 1], low, high) }
 }
 
 // If the classes could take the whole net price at `limit`, by choosing well, then they do at some
@@ -109,13 +102,6 @@ proof fn price_is_at_most(
       }
     }
   } else {
-    prove every i in 0..classes.size {
-      exact_payout(classes[i], converting[i], limit) >= best_payout(classes[i], limit)
-    } by {
-      prove range_list(0, classes.size)[i] == i
-    }
-
-    best_is_most(classes, converting, limit)
     prices_in_order(table, converting, net, price, limit)
   }
 }
@@ -136,12 +122,6 @@ proof fn turns_at_breakpoint(table: CapTable, net: Money, divided: Division, cla
       price_is_at_most(table, converting, net.units, divided.per_share, turn)
     }
   }
-}
-
-proof fn choice_shows_turn(class: ShareClass, payout: ClassPayout, price: SharePrice) {
-  require division.is_owed(class, payout, price)
-  claim (payout.choice is :exercises) == (class.terms is :options(_) and has_turned(class, price))
-  claim if payout.choice is :converts { class.terms is :preferred(_) }
 }
 
 proof fn choices_are_best(
@@ -175,13 +155,10 @@ proof fn choices_are_best(
     point_is_exact(classes, class, points[i], sale)
   }
 
-  prove follows_breakpoints(classes, division.choices(divided), net.units)
   prove every i, class in classes {
     (divided.payouts[i].choice is :converts | :exercises) == is_reached(classes, class, net.units)
       and (divided.payouts[i].choice is :converts) == gains_by_converting(class, divided.per_share)
   } by {
     turns_at_breakpoint(table, net, divided, class)
-    choice_shows_turn(class, divided.payouts[i], divided.per_share)
-    turning_pays(class, divided.per_share)
   }
 }

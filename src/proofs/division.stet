@@ -56,10 +56,6 @@ proof fn rest_is_shared(
   prove every i in 0..classes.size {
     if classes[i].terms is :common { price.micros <= exact[i] <= exact.sum() }
   }
-
-  prove price.micros <= exact.sum()
-  prove exact_rests(classes, choices(divided), price) == exact
-  prove divided.payouts.map(payout => payout.rest.units) == rest
 }
 
 proof fn exact_sum_of_parts(

@@ -29,14 +29,8 @@ proof fn class_grows(class: ShareClass, converts: Bool, low: SharePrice, high: S
   }
 
   // Over a common denominator, the two prices differ only in their numerators.
-  shares = low.shares * high.shares
-  at_low = class.common_shares * low.micros * high.shares
-  at_high = class.common_shares * high.micros * low.shares
-  prove at_low <= at_high
   payout_scales(class, converts, low, high.shares)
   payout_scales(class, converts, high, low.shares)
-  prove payout_from(class, converts, at_low, shares)
-    <= payout_from(class, converts, at_high, shares)
 }
 
 // A class's payout, from what its shares are worth as common. Both are over `denominator`.
@@ -89,10 +83,6 @@ proof fn sum_grows(classes: [ShareClass], converting: [Bool], low: SharePrice, h
     sum_grows(classes[..last], converting[..last], low, high)
     class_grows(classes[last], converting[last], low, high)
     sum_of_last(classes, converting, low)
-    sum_of_last(classes, converting, high)
-    prove sum_rise(classes, converting, low, high)
-      == sum_rise(classes[..last], converting[..last], low, high)
-        + class_rise(classes[last], converting[last], low, high)
   }
 }
 

@@ -35,12 +35,6 @@ spec fn is_straight(stake: Stake, low: SharePrice, high: SharePrice) -> Bool {
     and not (is_under(low, top, stake.shares) and is_over(high, top, stake.shares))
 }
 
-proof fn first_bounds(stakes: [Stake], pot: Int, low: SharePrice, high: SharePrice) {
-  require any stake in stakes { stake.cost == 0 and stake.limit is none }
-  require pot >= 0, low.micros == 0, low.shares == 1, high.micros == pot + 1, high.shares == 1
-  claim covers(pot, stakes, low) and not covers(pot, stakes, high)
-}
-
 proof fn all_on_line(stakes: [Stake], low: SharePrice, high: SharePrice, price: SharePrice) {
   require every stake in stakes { is_straight(stake, low, high) }
   require not below(price, low), not below(high, price)
@@ -74,11 +68,7 @@ proof fn fewer_between(bends: [SharePrice], low: SharePrice, middle: SharePrice,
   claim bends.count(bend => below(low, bend) and below(bend, middle)) <= left
   claim bends.count(bend => below(middle, bend) and below(bend, high)) <= left
 
-  if bends.last() is some(last) {
-    fewer_between(bends[..bends.size - 1], low, middle, high)
-    prove if below(last, middle) { below(last, high) }
-    prove if below(middle, last) { below(low, last) }
-  }
+  if bends.last() is some(last) { fewer_between(bends[..bends.size - 1], low, middle, high) }
 }
 
 proof fn worth_is_in_range(stakes: [Stake], price: SharePrice) {
@@ -103,5 +93,4 @@ proof fn line_is_in_range(stakes: [Stake], pot: Int, low: SharePrice, high: Shar
   all_on_line(stakes, low, high, high)
   sum_le(stakes, stake => 0 - stake.cost, stake => offset_of(stake, low))
   prove slope >= 0
-  prove offset <= pot
 }

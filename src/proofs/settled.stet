@@ -165,14 +165,6 @@ proof fn preference_is_paid(table: CapTable, divided: Division, sharing: Int, ot
 
   claim payouts[other].preference.units
     == kept_preference(table.classes[other], payouts[other].choice is :converts)
-
-  prove division.waits_its_turn(
-    table.classes[sharing],
-    payouts[sharing],
-    table.classes[other],
-    payouts[other],
-  )
-  is_paid_as_owed(table.classes[other], payouts[other], divided.per_share)
 }
 
 proof fn price_is_positive(table: CapTable, net: Money, divided: Division, sharing: Int) {
@@ -180,8 +172,6 @@ proof fn price_is_positive(table: CapTable, net: Money, divided: Division, shari
   require 0 <= sharing < divided.payouts.size, divided.payouts[sharing].rest.units > 0
   claim exact_sum(table.classes, division.choices(divided), divided.per_share)
     == scaled(net.units, divided.per_share)
-
-  is_paid_as_owed(table.classes[sharing], divided.payouts[sharing], divided.per_share)
 }
 
 // A class that gives up its better choice leaves more for the others, so the price doesn't fall.
@@ -211,12 +201,9 @@ proof fn no_exact_gain(
     new_price,
   ) <= 0
 
-  one_changes(classes, before, after, index, price)
   one_changes(classes, before, after, index, new_price)
   prices_in_order(table, after, net, price, new_price)
   sum_grows(classes, before, price, new_price)
-  prove class_rise(classes[index], before[index], price, new_price)
-    <= sum_rise(classes, before, price, new_price)
 }
 
 proof fn one_changes(
@@ -252,10 +239,6 @@ proof fn is_ahead(table: CapTable, divided: Division, i: Int, j: Int) {
     scaled(1, price),
     i < j,
   )
-
-  rests = division.exact_rests(table.classes, division.choices(divided), price)
-  prove rests[i] == exact_rest(table.classes[i], divided.payouts[i].choice is :converts, price)
-  prove rests[j] == exact_rest(table.classes[j], divided.payouts[j].choice is :converts, price)
 }
 
 spec fn rounding_rise(
