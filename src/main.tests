@@ -23,6 +23,33 @@ test "the example, from a file or from standard input" with scenarios {
   })
 }
 
+test "a class that converts to more shares pays its holders by those they hold" with scenarios {
+  table = """
+    \{"classes": [
+      \{"name": "Common", "kind": "common", "holders": \{"Ann": 75}},
+      \{"name": "Seed", "kind": "preferred", "preference": 100, "converts_to": 50,
+        "holders": \{"Bo": 20, "Ann": 5}}
+    ]}
+    """
+
+  with_tool(() => {
+    expect run_command("- 300", input: table).stdout.contains("""
+      Class   Choice    Preference   Payout  Other choice
+      Common  common                $180.00
+      Seed    converts              $120.00       $100.00
+
+      Holder   Payout
+      Ann     $204.00
+      Bo       $96.00
+      Total   $300.00
+
+      Class  Change    Above a sale price of
+      Seed   converts                $250.00
+
+      """)
+  })
+}
+
 test "a table or a sale that's refused exits with 1" with scenarios {
   with_tool(() => {
     expect run_command("- 5", input: `{`)

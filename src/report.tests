@@ -40,6 +40,31 @@ test "an unsettled result says who would gain, and how much" {
     """
 }
 
+test "in a shortfall, the preferences are what's paid, and amounts of nothing are printed too" {
+  table = CapTable([
+    preferred("A", 10, 100),
+    preferred("B", 10, 200),
+    preferred("C", 10, 50, rank: 2),
+    common(70),
+  ])
+
+  sale = Sale { price: 100 }
+  expect write(sale, waterfall.settle(table, sale)).contains("""
+    Class   Choice            Preference  Payout  Other choice
+    A       keeps preference      $33.33  $33.33         $0.00
+    B       keeps preference      $66.67  $66.67         $0.00
+    C       keeps preference       $0.00   $0.00         $0.00
+    Common  common                         $0.00
+
+    """)
+}
+
+test "the payout per share is rounded down to six places" {
+  sale = Sale { price: 5000 }
+  text = write(sale, waterfall.settle(CapTable([common(3)]), sale))
+  expect text.contains("Per common share  $1,666.666666\n")
+}
+
 test "with only common shares there are no breakpoints, and a name can't control the terminal" {
   sale = Sale { price: 1 }
   text = write(sale, waterfall.settle(CapTable([common(3, "a\u{1b}[2J\nb")]), sale))
