@@ -8,8 +8,8 @@
   An option's payout is what's left after its strike, so the payouts add up to the net price.
 - **Does a cap include the preference?** Here it does, as in most charters.
 - **When is a result unsettled?** When a class would be paid a cent or more by changing its choice
-  alone. Under the terms here there should always be choices that no class would leave, so the flag
-  is only expected when a caller of the library imposes its own.
+  alone. Under the terms here there are always choices that no class would leave, so the flag only
+  appears when a caller of the library imposes its own.
 
 ## Rules that must always hold
 1. The payouts add up to the net sale price, to the cent, and nobody's is negative.
@@ -22,6 +22,8 @@
 6. Everyone who shares in the rest gets the same amount for each share, apart from strikes, caps
    and rounding.
 7. A class changes its choice at exactly the sale price that's printed for it.
+8. Left to choose, a sale is settled. That depends on who gets the classes' spare cents, since
+   another way of rounding could pay a class a cent more for its worse choice.
 
 ## Other rules
 - In a tie, a class keeps its preference and an option isn't exercised. Ties are judged on exact
@@ -39,4 +41,5 @@
   price. "Never" means at no price up to the limit.
 - Holders in different classes are the same only if their names are spelled exactly alike.
 - A table is refused if it has an unknown field, two classes with one name, a holder twice in one
-  class, a class with no shares, or a cap that's below its preference or lacks `participates`.
+  class, a class with no shares, or a cap that's below its preference or lacks `participates`. The
+  library's own constructors allow a holder twice in one class, and add up the two payouts.

@@ -67,23 +67,44 @@ Build a `CapTable` (src/cap_table.stet), or read one with `table_file.parse`, an
 what other conversion choices would pay, and whether they'd be settled, pass them as `imposed`.
 
 ## What's proved
-These hold for every outcome that `settle` returns. It only refuses costs that are above the price.
-- The classes' payouts add up to the net price to the cent, and so do the holders'.
+**The table.** A class has just the name, holders and terms that its constructor was given, or that
+its entry in the file has once it's decoded. It counts as its holders' shares, or as `converts_to`.
+A constructor refuses just these: a class with no shares, a cap below its preference, two classes
+with one name, a table with no common class, and anything over the limits.
+
+**Every sale.** `settle` always ends, and never panics or overflows, as long as there's the memory
+and any `imposed` list has an entry for each class. It only refuses costs that are above the price.
+- The classes' payouts add up to the net price to the cent, and so do the holders'. None is negative.
 - An option is exercised only when its strike is below the payout per share, and always then.
 - While any preference that's kept isn't paid in full, later ranks get nothing, and nothing is shared.
+  Each class of a rank is less than a cent from its preference's part of what that rank is paid.
 - A class that keeps its preference never gets more than its cap. One that converts gets no
   preference.
-- Each class's part of the rest is less than a cent from its shares times the one payout per share,
-  after its strike or cap.
-- The result is flagged as unsettled just when a class would be paid more by changing its choice
-  alone. That's checked on every call, by dividing the price again for each preferred class.
-- Left to choose, a preferred class converts just when the price is above its reported breakpoint.
+- The payout per share uses up exactly what the preferences leave. Each class's part of that is less
+  than a cent from its shares' worth, after its strike or cap, and the spare cents go to those that
+  lost the most by rounding down, or to the earlier in a tie.
+- Each holder is listed once, and nobody else is. They get their shares' part of each class's payout,
+  rounded down or up to a cent.
+- A preferred class's other choice is what it would be paid if it alone chose that way. The result
+  is flagged as unsettled just when that's more than some class's payout.
+- Each breakpoint, an option's too, is the cent that the table's terms and the costs give, whatever
+  the price. It's "never" just when there's none up to the limit.
 
-No payout can be negative, which its type checks at run time.
+**A sale that's left to choose,** as the command's always is:
+- It's always settled. No class would gain even a cent of rounding by changing its choice alone.
+- A class converts or exercises just when the price is above its breakpoint.
+- A class converts just when its shares, at the payout per share, are worth more than it could get by
+  keeping its preference.
+
+The claims are on `settle` and the constructors, and the reasoning is in src/proofs/. They stop at
+the `CapTable` that goes in and the `Outcome` that comes out.
 
 ## What's only tested
-- That the choices it makes are always settled, and that each breakpoint, including an option's, is
-  at the right cent. Generated sales are compared with a slow model in exact fractions.
-- How equal ranks share a shortfall, and how a class's payout is shared among its holders.
-- That `settle` always ends and never overflows, up to the limits.
-- Reading the file and printing the report.
+- Who gets a spare cent among equal ranks and among a class's holders, and the order of the holders.
+  Generated sales are compared, cent for cent, with a slow model in exact fractions.
+- Decoding the JSON, with its defaults and refusals, and keeping its classes in order.
+- The command line, the exit codes and all that's printed, including the rounded payout per share.
+- That a large table gets through the built command. Its speed was only measured by hand.
+
+## What's checked at run time
+An `imposed` list of the wrong length is the caller's mistake, and panics.

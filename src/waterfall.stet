@@ -117,6 +117,7 @@ pub fn settle(table: CapTable, sale: Sale, imposed: List<Bool>? = none) -> Outco
     }
   }
 
+  // The payouts depend only on the choices, and not on whether they were imposed.
   claim if succeeds {
     as_division(result) == division.divide(table, result.net, choices(result))
   }
@@ -145,8 +146,8 @@ pub fn settle(table: CapTable, sale: Sale, imposed: List<Bool>? = none) -> Outco
   chosen = division.divide(table, net, converting)
   proof if imposed is none { choices_are_best(table, sale, net, points, chosen) }
 
-  // The breakpoints only propose the choices. Trying the other choice of each class is what shows
-  // that they're settled, to the cent.
+  // Trying each class's other choice gives the amount to report, and shows whether choices that
+  // were imposed are settled.
   classes = List.filled_by(points.size, i => ClassOutcome {
     name: table.classes[i].name,
     payout: chosen.payouts[i],
