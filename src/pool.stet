@@ -76,18 +76,22 @@ pub fn clearing_price(stakes: [Stake], pot: Micros) -> SharePrice {
 
   // The total worth is a straight line between one bend and the next, so bisect among the bends
   // until none is left between a price that the pot covers and one that it doesn't.
-  bends = sorted_bends(stakes)
+  var between = sorted_bends(stakes)
+  spec bends = between
   var low = SharePrice { micros: 0, shares: 1 }, high = SharePrice { micros: pot + 1, shares: 1 }
   loop {
-    decreases bends.count(bend => below(low, bend) and below(bend, high))
+    decreases between.count(bend => below(low, bend) and below(bend, high))
 
     // The answer is at or above `low`, and below `high`.
     invariant below(low, high) and covers(pot, stakes, low) and not covers(pot, stakes, high)
+    invariant every bend in bends {
+      between.has(bend) or not (below(low, bend) and below(bend, high))
+    }
 
-    between = bends.filter(bend => low.is_below(bend) and bend.is_below(high))
+    between.retain(bend => low.is_below(bend) and bend.is_below(high))
     if between.is_empty() { break }
     middle = between[between.size / 2]
-    proof fewer_between(bends, low, middle, high)
+    proof fewer_between(between, low, middle, high)
     if total_scaled_worth(stakes, middle) <= pot * middle.shares {
       low = middle
     } else {
