@@ -152,6 +152,7 @@ proof fn choices_are_best(
   prove every i, class in classes {
     (points[i] is some(point) and sale.price > point) == is_reached(classes, class, net.units)
   } by {
+    // This is what ties the printed cents to the exact amounts that the rest of the proof uses.
     point_is_exact(classes, class, points[i], sale)
   }
 

@@ -91,6 +91,5 @@ proof fn line_is_in_range(stakes: [Stake], pot: Int, low: SharePrice, high: Shar
 
   all_on_line(stakes, low, high, low)
   all_on_line(stakes, low, high, high)
-  sum_le(stakes, stake => 0 - stake.cost, stake => offset_of(stake, low))
   prove slope >= 0
 }
