@@ -72,3 +72,10 @@ test "a wrong command line or a missing file exits with 2" with scenarios {
       == failed(2, "PRICE has to be a number with at most 2 decimal places (see --help)")
   })
 }
+
+test "costs that are given twice are refused, so that neither sum is lost" with scenarios {
+  with_tool(() => {
+    expect run_command("acme.json 40e6 --costs 5e6 --costs 1.5e6")
+      == failed(2, "--costs was given twice (see --help)")
+  })
+}
