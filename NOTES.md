@@ -43,3 +43,4 @@
 - A table is refused if it has an unknown field, two classes with one name, a holder twice in one
   class, a class with no shares, or a cap that's below its preference or lacks `participates`. The
   library's own constructors allow a holder twice in one class, and add up the two payouts.
+- The command refuses `--costs` if it's given twice. Debt and fees go in as one sum.

@@ -52,7 +52,8 @@ fn report_error(exit_code: u8, message: Str) -> u8 {
 }
 
 fn main() -> u8 {
-  options = cli.read<Options>("waterfall") catch e { return cli.report(e) }
+  // A second --costs would otherwise replace the first, and overstate the payouts.
+  options = cli.read<Options>("waterfall", reject_repeats: true) catch e { return cli.report(e) }
   run(options) catch failure {
     return match failure {
       :refused(message) => report_error(1, message)
