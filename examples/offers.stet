@@ -1,6 +1,5 @@
 // Uses the library to compare three offers for a company with one founder and one investor.
-import /src/cap_table { CapTable, Holding, Preferred, ShareClass }
-import /src/waterfall { Sale }
+import waterfall { CapTable, Holding, Preferred, Sale, ShareClass }
 
 fn main() {
   founders: List<Holding> = [Holding { holder: "Ada", shares: 750_000 }]

@@ -5,11 +5,7 @@ import cli
 import io
 import json
 import system
-import ./cap_table { CapTable }
-import ./money { Money }
-import ./report
-import ./table_file
-import ./waterfall { Sale }
+import waterfall { CapTable, Money, Sale }
 
 // Divides a company's sale price among its shareholders and option holders.
 data Options {
@@ -25,7 +21,7 @@ type Failure = refused(Text) | read_failed(Text) | write_failed(Text)
 
 fn read_table(file: cli.FileOrDash) -> CapTable {
   source = io.reader_or_stdin(file.path()).read_all() catch e { fail Failure.read_failed("{e}") }
-  table_file.parse(source) catch e {
+  waterfall.parse_table(source) catch e {
     fail Failure.refused(match e {
       // The error's own text is meant for logs, and would hide which holder it's about.
       json.Error(error) => if error.path.is_empty() {
@@ -33,7 +29,7 @@ fn read_table(file: cli.FileOrDash) -> CapTable {
       } else {
         "{error.path}: {error.reason}"
       }
-      cap_table.Problem(problem) => "{problem}"
+      waterfall.Problem(problem) => "{problem}"
     })
   }
 }
@@ -42,7 +38,7 @@ fn run(options: Options) {
   table = read_table(options.file)
   sale = Sale { price: options.price, costs: options.costs }
   outcome = waterfall.settle(table, sale) catch e { fail Failure.refused("{e}") }
-  io.with_stdout(print => print(report.write(sale, outcome))) catch e {
+  io.with_stdout(print => print(waterfall.write_report(sale, outcome))) catch e {
     fail Failure.write_failed("the output is incomplete: {e}")
   }
 }
