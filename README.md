@@ -5,10 +5,10 @@ investors do better by giving up their preference, what each holder is paid, and
 which a class would change its choice. It's a Stet library, with a small command that drives it.
 
 ## The command
-Build it with `stet build`, and give it a cap table and a price in dollars. `--costs` is the debt and
-fees that come off the price first.
+Build it with `stet build src/waterfall/main.stet`, and give it a cap table and a price in dollars.
+`--costs` is the debt and fees that come off the price first.
 
-    $ tmp/main examples/acme.json 40000000 --costs 1500000
+    $ tmp/waterfall examples/acme.json 40000000 --costs 1500000
     Sale price        $40,000,000.00
     Costs              $1,500,000.00
     Net price         $38,500,000.00
@@ -61,8 +61,11 @@ have 10^14 shares. One with 100 preferred classes, 2,000 strikes and 100,000 hol
 0.2 s. [NOTES.md](NOTES.md) has the rules for ties and rounding.
 
 ## The library
-Build a `CapTable` (src/cap_table.stet), or read one with `table_file.parse`, and pass it to
-`waterfall.settle` with a `Sale`. The `Outcome` has all that the command prints.
+Add it to your project with `stet add DIR acme/waterfall`, under any scope that you like, and write
+`import acme/waterfall`. [waterfall.stet](waterfall.stet) has all that you can use.
+
+Build a `CapTable`, or read one with `parse_table`, and pass it to `settle` with a `Sale`. The
+`Outcome` has all that the command prints, and `write_report` turns it into that text.
 [examples/offers.stet](examples/offers.stet) is a whole program that compares three offers. To see
 what other conversion choices would pay, and whether they'd be settled, pass them as `imposed`.
 

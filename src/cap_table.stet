@@ -65,7 +65,8 @@ pub type ShareClass {
   claim is_allowed_count(shares_in(@holdings))
   claim if @terms is :preferred(terms) and terms.cap() is some(cap) { terms.preference <= cap }
 
-pub fn ShareClass.common(take name: Name, take holdings: List<Holding>) -> ShareClass {
+pub fn ShareClass.common(take name: Name, take holdings: List<Holding>) -> ShareClass
+    fails Problem {
   claim succeeds == is_allowed_count(shares_in(old holdings))
   claim if succeeds { result.name == old name and result.holdings == old holdings }
   claim if succeeds {
@@ -82,7 +83,7 @@ pub fn ShareClass.preferred(
   take holdings: List<Holding>,
   terms: Preferred,
   converts_to: SomeShares? = none,
-) -> ShareClass {
+) -> ShareClass fails Problem {
   spec is_cap_too_low = terms.participation is :capped(most) and most < terms.preference
 
   claim succeeds == (is_allowed_count(shares_in(old holdings)) and not is_cap_too_low)
@@ -102,7 +103,7 @@ pub fn ShareClass.options(
   take name: Name,
   take holdings: List<Holding>,
   strike: Strike,
-) -> ShareClass {
+) -> ShareClass fails Problem {
   claim succeeds == is_allowed_count(shares_in(old holdings))
   claim if succeeds { result.name == old name and result.holdings == old holdings }
   claim if succeeds { result.terms == :options(strike) }
@@ -163,7 +164,7 @@ pub type CapTable { pub readonly classes: List<ShareClass> }
   claim any class in @classes { class.terms is :common }
   claim is_within_limits(@classes)
 
-pub fn CapTable.new(take classes: List<ShareClass>) -> CapTable {
+pub fn CapTable.new(take classes: List<ShareClass>) -> CapTable fails Problem {
   claim if succeeds { identical(result.classes, old classes) }
   claim succeeds
     == (has_distinct_names(old classes)

@@ -2,7 +2,7 @@
 // model shares none of the library's code.
 import ./cap_table { CapTable, Holding, Participation, Preferred, ShareClass }
 import ./money { Money, Strike }
-import ./waterfall { Sale }
+import ../waterfall { Sale }
 
 // Small numbers make for many ties, and for cents that matter.
 type Count = Int where 1 <= it <= 9

@@ -2,7 +2,7 @@
 import unicode
 import ./division { Choice }
 import ./money { Money }
-import ./waterfall { ClassOutcome, Outcome, Sale }
+import ../waterfall { ClassOutcome, Outcome, Sale }
 
 pub fn write(sale: Sale, outcome: Outcome) -> Text {
   [

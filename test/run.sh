@@ -1,7 +1,11 @@
 #!/bin/sh
 # Runs the built program, $PROGRAM, on a cap table far larger than a real one: 100 preferred classes,
-# 2,000 strikes and 100,000 holders. It starts in an empty folder.
+# 2,000 strikes and 100,000 holders.
 set -eu
+
+scratch=$(mktemp -d)
+trap 'rm -rf "$scratch"' EXIT
+cd "$scratch"
 
 awk 'BEGIN {
   print "{\"classes\": ["

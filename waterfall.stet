@@ -1,17 +1,42 @@
 // Divides a company's sale price among its preferred shares, common shares and options.
 //
 // This is the library's front door: build a CapTable, and pass it to `settle` with a Sale.
-part proofs/growth, proofs/best_choices, proofs/settled
+pub module
 
-import ./breakpoints { best_payout, best_sum, is_breakpoint, turning_price }
-import ./cap_table { CapTable, ShareClass }
-import ./division {
-  ClassPayout, Division, exact_payout, exact_rest, exact_sum, kept_preference, scaled,
-}
-import ./holders { HolderPayout }
-import ./money { Money, micros_per_cent }
-import ./pool { SharePrice, below }
-import ./rounding { is_ahead_fairly }
+part src/proofs/growth, src/proofs/best_choices, src/proofs/settled
+
+import json
+import ./src/breakpoints { best_payout, best_sum, is_breakpoint, turning_price }
+import ./src/cap_table
+import ./src/division { Division, exact_payout, exact_rest, exact_sum, kept_preference, scaled }
+import ./src/holders
+import ./src/money { micros_per_cent }
+import ./src/pool { below }
+import ./src/report
+import ./src/rounding { is_ahead_fairly }
+import ./src/table_file
+
+// Other projects can only import this module, so it names each type that goes in or comes out.
+pub type CapTable = cap_table.CapTable
+pub type ShareClass = cap_table.ShareClass
+pub type Holding = cap_table.Holding
+pub type Terms = cap_table.Terms
+pub type Preferred = cap_table.Preferred
+pub type Participation = cap_table.Participation
+pub type Problem = cap_table.Problem
+pub type Name = cap_table.Name
+pub type Rank = cap_table.Rank
+pub type Dollars = money.Dollars
+pub type Money = money.Money
+pub type FineDollars = money.FineDollars
+pub type Strike = money.Strike
+pub type Shares = money.Shares
+pub type SomeShares = money.SomeShares
+pub type Choice = division.Choice
+pub type ClassPayout = division.ClassPayout
+pub type HolderPayout = holders.HolderPayout
+pub type SharePrice = pool.SharePrice
+pub type Proceeds = pool.Proceeds
 
 pub data Sale {
   price: Money,
@@ -56,9 +81,16 @@ pub data Outcome {
   is_settled: Bool,             // false if a class could gain by changing its choice alone
 }
 
+// Reads a cap table from JSON, in the format that README.md describes.
+pub fn parse_table(source: [u8]) -> CapTable fails json.Error | Problem { table_file.parse(source) }
+
+// Returns the report that the command prints. `outcome` is what `settle` returned for `sale`.
+pub fn write_report(sale: Sale, outcome: Outcome) -> Text { report.write(sale, outcome) }
+
 // Works out which classes convert, and what each is paid. To try choices of your own in place of
 // the best ones, pass `imposed`, which says for each class in turn whether it converts.
-pub fn settle(table: CapTable, sale: Sale, imposed: List<Bool>? = none) -> Outcome {
+pub fn settle(table: CapTable, sale: Sale, imposed: List<Bool>? = none) -> Outcome
+    fails CostsExceedPrice {
   require if imposed is some(given) { given.size == table.classes.size }
   claim never panics
   claim terminates

@@ -1,7 +1,7 @@
-import ./cap_table { ShareClass }
-import ./money { Strike, max_dollars, max_shares }
-import ./division { Choice }
-import ./samples { common, options, preferred }
+import ./src/cap_table { ShareClass }
+import ./src/money { Strike, max_dollars, max_shares }
+import ./src/division { Choice }
+import ./src/samples { common, options, preferred }
 
 fn Outcome.totals(self) -> List<Money> { @classes.map(class => class.payout.total()) }
 fn Outcome.choice(self, index: Size) -> Choice { @classes[index].payout.choice }

@@ -1,8 +1,8 @@
 // These tests run the real main on a simulated machine.
 import server/scenarios { CommandResult, run_command, write_file }
 
-const acme: Str = embed "../examples/acme.json"
-const acme_report: Str = embed "../test/golden/acme.txt"  // Its figures were checked by hand.
+const acme: Str = embed "../../examples/acme.json"
+const acme_report: Str = embed "../../test/golden/acme.txt"  // Its figures were checked by hand.
 
 fn with_tool(scene: fn()) {
   scenarios.run(main, autostart: false, files: [], () => {
