@@ -72,8 +72,9 @@ what other conversion choices would pay, and whether they'd be settled, pass the
 ## What's proved
 **The table.** A class has just the name, holders and terms that its constructor was given, or that
 its entry in the file has once it's decoded. It counts as its holders' shares, or as `converts_to`.
-A constructor refuses just these: a class with no shares, a cap below its preference, two classes
-with one name, a table with no common class, and anything over the limits.
+A table that's read has just the file's classes, in their order. A constructor refuses just these: a
+class with no shares, a cap below its preference, two classes with one name, a table with no common
+class, and anything over the limits.
 
 **Every sale.** `settle` always ends, and never panics or overflows, as long as there's the memory
 and any `imposed` list has an entry for each class. It only refuses costs that are above the price.
@@ -105,7 +106,7 @@ the `CapTable` that goes in and the `Outcome` that comes out.
 ## What's only tested
 - Who gets a spare cent among equal ranks and among a class's holders, and the order of the holders.
   Generated sales are compared, cent for cent, with a slow model in exact fractions.
-- Decoding the JSON, with its defaults and refusals, and keeping its classes in order.
+- Decoding the JSON, with its defaults and refusals, and that a good file is accepted.
 - The command line, the exit codes and all that's printed, including the rounded payout per share.
 - That a large table gets through the built command. Its speed was only measured by hand.
 

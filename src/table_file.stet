@@ -27,6 +27,11 @@ Entry is Json { tag = :member("kind") }
 
 // A field that isn't known is refused, since a misspelled "cap" would change everyone's payout.
 pub fn parse(source: [u8]) -> CapTable {
+  // Every class in the file is in the table, in the same order, and no other is.
+  claim if succeeds {
+    json.decode_strict<File>(source) returns written and has_classes(result, written)
+  }
+
   file = json.decode_strict<File>(source)
   CapTable(file.classes.map(to_class))
 }
@@ -61,6 +66,11 @@ fn PreferredEntry.participation(self) -> Participation {
 
 fn to_holdings(holders: Holders) -> List<Holding> {
   holders.map((holder, shares) => Holding { holder, shares })
+}
+
+spec fn has_classes(table: CapTable, file: File) -> Bool {
+  table.classes.size == file.classes.size
+    and every i, entry in file.classes { is_as_written(entry, table.classes[i]) }
 }
 
 // The class has just what the file's entry says.

@@ -39,6 +39,7 @@ test "a class can participate without a cap, and convert to another number of sh
 }
 
 test "a mistake in a preferred class is refused" {
+  expect refusal(seed + `"rank": 1`) == "classes[1].preference: is needed"
   expect refusal(seed + `"preference": 1, "cap": 2`)
     == `classes[1]: has a cap, so it needs "participates": true`
   expect refusal(seed + `"preference": 1, "participates": true, "kap": 2`)
