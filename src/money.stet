@@ -23,4 +23,8 @@ pub type SomeShares = Int where 1 <= it <= max_shares
 // Millionths of a dollar, which are the unit of a strike.
 pub type Micros = i128 where 0 <= it <= max_micros
 
+// The other claims count in units, as the code does. These say what those units are worth.
+claim Dollars.units(1) == 0.01 and FineDollars.units(1) == 0.000001
+claim FineDollars.units(micros_per_cent) == 0.01
+
 pub fn to_micros(amount: Money) -> Micros { i128(amount.units) * micros_per_cent }
