@@ -72,9 +72,9 @@ what other conversion choices would pay, and whether they'd be settled, pass the
 ## What's proved
 **The table.** A class has just the name, holders and terms that its constructor was given, or that
 its entry in the file has once it's decoded. It counts as its holders' shares, or as `converts_to`.
-A table that's read has just the file's classes, in their order. A constructor refuses just these: a
-class with no shares, a cap below its preference, two classes with one name, a table with no common
-class, and anything over the limits.
+A table that's read has just the file's classes, in their order. A constructor never panics, and
+refuses just these: a class with no shares, a cap below its preference, two classes with one name, a
+table with no common class, and anything over the limits.
 
 **Every sale.** `settle` always ends, and never panics or overflows, as long as there's the memory
 and any `imposed` list has an entry for each class. It only refuses costs that are above the price.

@@ -1,7 +1,8 @@
 // Who owns a company, and on what terms. A CapTable is checked as it's built, so any sale can be
 // divided among the classes of one.
 import ./money {
-  Money, Shares, SomeShares, Strike, max_dollars, max_shares, micros_per_cent, to_micros,
+  Money, Shares, SomeShares, Strike, max_dollars, max_micros, max_shares, micros_per_cent,
+  to_micros,
 }
 
 pub type Name = Text where not it.is_blank(), "can't be blank"
@@ -67,6 +68,7 @@ pub type ShareClass {
 
 pub fn ShareClass.common(take name: Name, take holdings: List<Holding>) -> ShareClass
     fails Problem {
+  claim never panics
   claim succeeds == is_allowed_count(shares_in(old holdings))
   claim if succeeds { result.name == old name and result.holdings == old holdings }
   claim if succeeds {
@@ -86,6 +88,7 @@ pub fn ShareClass.preferred(
 ) -> ShareClass fails Problem {
   spec is_cap_too_low = terms.participation is :capped(most) and most < terms.preference
 
+  claim never panics
   claim succeeds == (is_allowed_count(shares_in(old holdings)) and not is_cap_too_low)
   claim if succeeds { result.name == old name and result.holdings == old holdings }
   claim if succeeds { result.terms == :preferred(terms) }
@@ -104,6 +107,7 @@ pub fn ShareClass.options(
   take holdings: List<Holding>,
   strike: Strike,
 ) -> ShareClass fails Problem {
+  claim never panics
   claim succeeds == is_allowed_count(shares_in(old holdings))
   claim if succeeds { result.name == old name and result.holdings == old holdings }
   claim if succeeds { result.terms == :options(strike) }
@@ -165,6 +169,7 @@ pub type CapTable { pub readonly classes: List<ShareClass> }
   claim is_within_limits(@classes)
 
 pub fn CapTable.new(take classes: List<ShareClass>) -> CapTable fails Problem {
+  claim never panics
   claim if succeeds { identical(result.classes, old classes) }
   claim succeeds
     == (has_distinct_names(old classes)
@@ -184,9 +189,23 @@ pub fn CapTable.new(take classes: List<ShareClass>) -> CapTable fails Problem {
 
   if not classes.any(class => class.terms is :common) { fail Problem.no_common_shares }
   if classes.sum(class => i128(class.common_shares)) > max_shares { fail Problem.too_many_shares }
+
+  // The shares are checked first, since their limit is what keeps this sum from overflowing.
+  prove every n in 0..=classes.size {
+    0 <= classes[..n].sum(class => largest_sum(class)) <= max_shares * max_micros
+  } by {
+    sums_follow_shares(classes[..n])
+  }
+
   if classes.sum(class => class.micros_named()) > to_micros(max_dollars) {
     fail Problem.too_much_money
   }
 
   CapTable { classes }
+}
+
+proof fn sums_follow_shares(classes: [ShareClass]) {
+  spec shares = classes.sum(class => class.common_shares)
+
+  claim 0 <= classes.sum(class => largest_sum(class)) <= shares * max_micros
 }
