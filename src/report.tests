@@ -1,4 +1,4 @@
-import ./cap_table { CapTable }
+import ./cap_table { CapTable, ShareClass }
 import ./samples { common, options, preferred }
 
 test "an unsettled result says who would gain, and how much" {
@@ -70,4 +70,56 @@ test "with only common shares there are no breakpoints, and a name can't control
   text = write(sale, waterfall.settle(CapTable([common(3, "a\u{1b}[2J\nb")]), sale))
   expect not text.contains("Above") and not text.contains("\u{1b}") and not text.contains("\nb")
   expect text.ends_with("$1.00\n\nSettled: no class would gain by changing its choice alone.\n")
+}
+
+// Reads a printed table back, without its heading or its empty cells.
+fn printed_rows(section: Str) -> List<List<Text>> {
+  section.lines()[1..].map(line => {
+    var cells = List<Text>()
+    for cell in line.split_text("  ") {
+      if not cell.is_blank() { cells.push(cell.trim()) }
+    }
+
+    cells
+  })
+}
+
+fn printed_amount(cell: Str) -> Money? {
+  if cell == "never" { return none }
+  Money(
+    money.Dollars.read(cell.trim_prefix("$").replace(",", "")) else panic("the cell is an amount")
+  )
+}
+
+// The preferences have from 1 to 16 digits of cents, so breakpoints fall on both sides of the
+// limit.
+type Digit = Int where 1 <= it <= 9
+type Zeros = Int where 0 <= it <= 15
+type Investors = List<(Digit, Digit, Zeros)> where 1 <= it.size <= 8
+
+test "the printed tables read back as the outcome" (investors: Investors, price: Money) {
+  var classes: List<ShareClass> = [common(100)]
+  for i, (shares, digit, zeros) in investors {
+    classes.push(preferred("Series {i}", shares, Money.units(digit * Int(10).pow(zeros))))
+  }
+
+  sale = Sale { price }
+  outcome = waterfall.settle(CapTable(classes), sale)
+  text = write(sale, outcome)
+  tables = text.split_text("\n\n").map(printed_rows)
+
+  expect tables[1][1..].map(row => (row[0], row.last_items(2).map(cell => printed_amount(cell))))
+    == outcome.classes[1..].map(class => {
+      amounts: List<Money?> = [class.payout.total(), class.alternative]
+      (class.name, amounts)
+    })
+
+  expect tables[2].map(row => (row[0], printed_amount(row[1])))
+    == outcome.holders.map(payout => (payout.holder, some(payout.amount)))
+      + [("Total", some(price))]
+
+  points = tables[3].map(row => (row[0], printed_amount(row[2])))
+  expect points.sorted_by(point => point.0[..])
+    == outcome.classes[1..].map(class => (class.name, class.breakpoint))
+  expect points.map(((_, point)) => (point is none, point else 0)).is_sorted()
 }

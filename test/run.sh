@@ -25,10 +25,21 @@ awk 'BEGIN {
   print "}}]}"
 }' > large.json
 
+# Adds up the holders' own lines, in cents. The shell does the sum, since awk would round it.
+printed_cents() {
+  total=0
+  for cents in $(sed -nE 's/^(H|Fund )[0-9]+ +\$//p' out | tr -d ,. | sed 's/^0*//'); do
+    total=$((total + cents))
+  done
+  echo "$total"
+}
+
 # The prices fall among the preferences, among the breakpoints, and at the limit.
 for price in 20,000,000.01 180,000,000.07 1,000,000,000,000,000.00; do
   "$PROGRAM" large.json "$(echo "$price" | tr -d ,)" > out
   grep -qx "Total  *\\\$$price" out || { echo "the payouts don't add up to $price"; exit 1; }
+  [ "$(printed_cents)" = "$(echo "$price" | tr -d ,.)" ] ||
+    { echo "the holders' lines don't add up to $price"; exit 1; }
   grep -q '^Settled' out || { echo "a sale at $price isn't settled"; exit 1; }
 done
 
