@@ -10,6 +10,11 @@
 - **When is a result unsettled?** When a class would be paid a cent or more by changing its choice
   alone. Under the terms here there are always choices that no class would leave, so the flag only
   appears when a caller of the library imposes its own.
+- **Are names that look alike one holder?** Here they aren't unless they're spelled exactly alike, so
+  "Ann" with a space after it is paid on a second line that also reads "Ann". They could be merged or
+  refused instead.
+- **How many classes does a table need?** The time grows with the square of their number, which is
+  fine for a class for each strike. A class for each of 100,000 grants would need a faster search.
 
 ## Rules that must always hold
 1. The payouts add up to the net sale price, to the cent, and nobody's is negative.
@@ -39,7 +44,7 @@
 - A participating class shares in the rest as the common shares that it would convert to.
 - A breakpoint is a sale price before costs, and supposes that the other classes choose well at that
   price. "Never" means at no price up to the limit.
-- Holders in different classes are the same only if their names are spelled exactly alike.
+- Only a preferred class's choice can be imposed. The entries for other classes are ignored.
 - A table is refused if it has an unknown field, two classes with one name, a holder twice in one
   class, a class with no shares, or a cap that's below its preference or lacks `participates`. The
   library's own constructors allow a holder twice in one class, and add up the two payouts.

@@ -57,8 +57,10 @@ one has to be common. Each has a `name`, a `kind`, and `holders`, which gives ea
 | | `converts_to` | How many common shares the whole class becomes, if it isn't one for one. |
 
 A price can be up to $10^15, as can a table's preferences, caps and strikes together, and a table can
-have 10^14 shares. One with 100 preferred classes, 2,000 strikes and 100,000 holders takes about
-0.2 s. [NOTES.md](NOTES.md) has the rules for ties and rounding.
+have 10^14 shares. One share's strike can be up to about $9.2 trillion. A table with 100 preferred
+classes, 2,000 strikes and 100,000 holders takes about 0.2 s. The time grows with the square of the
+number of classes, so 40,000 strikes take about 10 s. [NOTES.md](NOTES.md) has the rules for ties and
+rounding.
 
 ## The library
 Add it to your project with `stet add DIR acme/waterfall`, under any scope that you like, and write
@@ -100,8 +102,8 @@ and any `imposed` list has an entry for each class. It only refuses costs that a
 - A class converts just when its shares, at the payout per share, are worth more than it could get by
   keeping its preference.
 
-The claims are on `settle` and the constructors, and the reasoning is in src/proofs/. They stop at
-the `CapTable` that goes in and the `Outcome` that comes out.
+The claims are on `settle`, the constructors and the table's reader, and the reasoning is in
+src/proofs/. They stop at the decoded file that goes in and the `Outcome` that comes out.
 
 ## What's only tested
 - Who gets a spare cent among equal ranks and among a class's holders, and the order of the holders.
@@ -109,6 +111,8 @@ the `CapTable` that goes in and the `Outcome` that comes out.
 - Decoding the JSON, with its defaults and refusals, and that a good file is accepted.
 - The command line, the exit codes and all that's printed, including the rounded payout per share.
 - That a large table gets through the built command. Its speed was only measured by hand.
+- That another project can add the library and use it.
 
 ## What's checked at run time
-An `imposed` list of the wrong length is the caller's mistake, and panics.
+An `imposed` list of the wrong length is the caller's mistake, and panics. So does totaling or
+reporting payouts of your own making that come to more than $10^15.
